@@ -1,0 +1,3 @@
+# plane
+
+Whole numbers in the plane: a Stet package for Gaussian and Eisenstein integers.

@@ -1,0 +1,48 @@
+// A slow, plain version of the lattices for small numbers. It calls none of the package's
+// arithmetic, and works in Cartesian coordinates, so it shares none of its formulas.
+import big { Integer }
+import plane { Lattice, Point }
+
+// The complex number (x + y·√-d) / 2, where d is 1 for squares and 3 for triangles.
+pub data Spot { lattice: Lattice, x: Int, y: Int }
+
+pub fn spot(point: Point) -> Spot {
+  (a, b) = point.to_ints() else panic("the model is for small points")
+  match point.lattice {
+    :square => Spot { lattice: :square, x: 2 * a, y: 2 * b }
+    :triangular => Spot { lattice: :triangular, x: 2 * a - b, y: b }
+  }
+}
+
+fn Spot.d(self) -> Int {
+  if @lattice == :square { 1 } else { 3 }
+}
+
+pub fn Spot.norm(self) -> Int { (@x * @x + @d() * @y * @y) / 4 }
+
+pub fn Spot.minus(self, other: Spot) -> Spot { Spot { ..self, x: @x - other.x, y: @y - other.y } }
+
+pub fn Spot.times(self, other: Spot) -> Spot {
+  Spot { ..self, x: (@x * other.x - @d() * @y * other.y) / 2, y: (@x * other.y + @y * other.x) / 2 }
+}
+
+// Returns every point whose coordinates are both from -reach to reach.
+pub fn grid(lattice: Lattice, reach: Int) -> List<Point> {
+  var points = List<Point>()
+  for a in -reach..=reach {
+    for b in -reach..=reach { points.push(lattice.point(a, b)) }
+  }
+
+  points
+}
+
+// A pair for tests to generate, whose coordinates have up to about 128 bits.
+pub data Pair { a: Int, b: Int, a_high: Int, b_high: Int }
+
+pub fn Pair.on(self, lattice: Lattice) -> Point {
+  Point {
+    lattice,
+    a: Integer.from_int(@a_high).shl(64).add_int(@a),
+    b: Integer.from_int(@b_high).shl(64).add_int(@b),
+  }
+}

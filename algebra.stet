@@ -1,5 +1,7 @@
 // The mathematics that the package's claims are written in. None of this is compiled.
 
+part proofs/ring, proofs/rotation
+
 // The number a + bw, where w is i on the square lattice and ω on the triangular one. Either way,
 // w² = trace·w - 1, and the trace is 0 for i and -1 for ω.
 pub spec data Number { a: Int, b: Int }
@@ -19,3 +21,17 @@ pub spec fn norm(trace: Int, x: Number) -> Int { x.a * x.a + trace * x.a * x.b +
 
 // The mirror image in the real axis.
 pub spec fn conjugate(trace: Int, x: Number) -> Number { Number { a: x.a + trace * x.b, b: -x.b } }
+
+// Whether y is x turned about the origin in a way that takes the lattice onto itself. Those turns
+// are the multiplications by a lattice point at distance 1.
+pub spec fn is_rotation(trace: Int, x: Number, y: Number) -> Bool {
+  any unit: Number { norm(trace, unit) == 1 and times(trace, x, unit) == y }
+}
+
+// Whether x is zero, or its angle is at least 0° and less than the lattice's smallest turn.
+pub spec fn is_standard(trace: Int, x: Number) -> Bool {
+  x == zero() or (x.b >= 0 and x.a + trace * x.b > 0)
+}
+
+// The number after the lattice's smallest turn, which multiplies it by i or by 1 + ω.
+pub spec fn turned(trace: Int, x: Number) -> Number { times(trace, x, Number { a: -trace, b: 1 }) }

@@ -4,6 +4,8 @@
 
 pub module
 
+part rotation
+
 import big { Integer }
 import ./algebra
 

@@ -1,0 +1,13 @@
+// The laws of arithmetic that the other proofs use.
+
+part of algebra
+
+pub proof fn norms_multiply(trace: Int, x: Number, y: Number) {
+  require trace == 0 or trace == -1
+  claim norm(trace, times(trace, x, y)) == norm(trace, x) * norm(trace, y)
+}
+
+pub proof fn times_is_associative(trace: Int, x: Number, y: Number, z: Number) {
+  require trace == 0 or trace == -1
+  claim times(trace, times(trace, x, y), z) == times(trace, x, times(trace, y, z))
+}

@@ -1,0 +1,89 @@
+// Rotations divide the lattice into classes, each of which has just one standard point.
+
+part of algebra
+
+proof fn rotates_by(trace: Int, x: Number, unit: Number, y: Number) {
+  require norm(trace, unit) == 1, times(trace, x, unit) == y
+  claim is_rotation(trace, x, y)
+}
+
+pub proof fn is_own_rotation(trace: Int, x: Number) {
+  claim is_rotation(trace, x, x)
+
+  rotates_by(trace, x, one(), x)
+}
+
+proof fn rotation_is_transitive(trace: Int, x: Number, y: Number, z: Number) {
+  require trace == 0 or trace == -1, is_rotation(trace, x, y), is_rotation(trace, y, z)
+  claim is_rotation(trace, x, z)
+
+  prove every u: Number {
+    every v: Number {
+      if norm(trace, u) == 1
+          and times(trace, x, u) == y
+          and norm(trace, v) == 1
+          and times(trace, y, v) == z {
+        is_rotation(trace, x, z)
+      }
+    }
+  } by {
+    norms_multiply(trace, u, v)
+    times_is_associative(trace, x, u, v)
+    rotates_by(trace, x, times(trace, u, v), z)
+  }
+}
+
+proof fn rotation_is_symmetric(trace: Int, x: Number, y: Number) {
+  require trace == 0 or trace == -1, is_rotation(trace, x, y)
+  claim is_rotation(trace, y, x)
+
+  prove every u: Number {
+    if norm(trace, u) == 1 and times(trace, x, u) == y { is_rotation(trace, y, x) }
+  } by {
+    times_is_associative(trace, x, u, conjugate(trace, u))
+    prove times(trace, u, conjugate(trace, u)) == one()
+    rotates_by(trace, y, conjugate(trace, u), x)
+  }
+}
+
+pub proof fn turning_is_rotation(trace: Int, x: Number, y: Number) {
+  require trace == 0 or trace == -1, is_rotation(trace, x, y)
+  claim is_rotation(trace, x, turned(trace, y))
+
+  rotates_by(trace, y, Number { a: -trace, b: 1 }, turned(trace, y))
+  rotation_is_transitive(trace, x, y, turned(trace, y))
+}
+
+proof fn units_are_small(trace: Int, unit: Number) {
+  require trace == 0 or trace == -1, norm(trace, unit) == 1
+  claim -1 <= unit.a <= 1 and -1 <= unit.b <= 1
+}
+
+proof fn standard_rotations_are_equal(trace: Int, x: Number, y: Number) {
+  require trace == 0 or trace == -1
+  require is_standard(trace, x), is_standard(trace, y), is_rotation(trace, x, y)
+  claim x == y
+
+  prove every u: Number {
+    if norm(trace, u) == 1 and times(trace, x, u) == y { x == y }
+  } by {
+    units_are_small(trace, u)
+  }
+}
+
+pub proof fn standard_is_unique(trace: Int, x: Number, y: Number, for_x: Number, for_y: Number) {
+  require trace == 0 or trace == -1
+  require is_standard(trace, for_x), is_rotation(trace, x, for_x)
+  require is_standard(trace, for_y), is_rotation(trace, y, for_y)
+  claim (for_x == for_y) == is_rotation(trace, x, y)
+
+  if for_x == for_y {
+    rotation_is_symmetric(trace, y, for_y)
+    rotation_is_transitive(trace, x, for_x, y)
+  } else if is_rotation(trace, x, y) {
+    rotation_is_symmetric(trace, x, for_x)
+    rotation_is_transitive(trace, for_x, x, y)
+    rotation_is_transitive(trace, for_x, y, for_y)
+    standard_rotations_are_equal(trace, for_x, for_y)
+  }
+}

@@ -1,0 +1,77 @@
+// The rotations that take a lattice onto itself, and the standard choice among a point's rotations.
+
+part of plane
+
+// Returns the points at distance 1, counterclockwise from 1. There are four or six.
+pub fn Lattice.units(self) -> List<Point> { @point(1, 0).rotations() }
+
+// Whether the point is at distance 1, so that multiplying by it only rotates.
+pub fn Point.is_unit(self) -> Bool {
+  claim result == (algebra.norm(@lattice.trace, @value()) == 1)
+
+  @norm().to_int() == 1
+}
+
+// Turns the point counterclockwise about the origin, by 90° on the square lattice and by 60° on the
+// triangular one.
+pub fn Point.rotate(self) -> Point {
+  claim result.lattice == @lattice
+  claim result.value() == algebra.turned(@lattice.trace, @value())
+
+  Point { lattice: @lattice, a: @a.mul_int(-@lattice.trace).sub(@b), b: copy @a }
+}
+
+// Returns the point's distinct rotations (its associates), counterclockwise from the point itself.
+pub fn Point.rotations(self) -> List<Point> {
+  var rotations: List<Point> = [self], next = @rotate()
+  while next != self {
+    rotations.push(next)
+    next = next.rotate()
+  }
+
+  rotations
+}
+
+// Returns the one rotation of the point whose angle is at least 0° and less than 90° (square) or
+// 60° (triangular). Zero stays zero.
+pub fn Point.standard(self) -> Point {
+  claim result.lattice == @lattice
+  claim algebra.is_standard(@lattice.trace, result.value())
+  claim algebra.is_rotation(@lattice.trace, @value(), result.value())
+
+  proof algebra.is_own_rotation(@lattice.trace, @value())
+  var point = self
+  while not point.is_standard() {
+    invariant point.lattice == @lattice
+    invariant algebra.is_rotation(@lattice.trace, @value(), point.value())
+
+    proof algebra.turning_is_rotation(@lattice.trace, @value(), point.value())
+    point = point.rotate()
+  }
+
+  point
+}
+
+fn Point.is_standard(self) -> Bool {
+  claim result == algebra.is_standard(@lattice.trace, @value())
+
+  is_past_first_edge = @b.compare(Integer.from_int(0)) >= 0
+  is_before_second_edge = @a.compare(@b.mul_int(-@lattice.trace)) > 0
+  @is_zero() or (is_past_first_edge and is_before_second_edge)
+}
+
+// Two points have the same standard representative exactly when one is a rotation of the other.
+pub proof fn rotations_share_a_standard(x: Point, y: Point) {
+  require x.lattice == y.lattice
+  claim (x.standard() == y.standard()) == algebra.is_rotation(x.lattice.trace, x.value(), y.value())
+
+  algebra.standard_is_unique(
+    x.lattice.trace,
+    x.value(),
+    y.value(),
+    x.standard().value(),
+    y.standard().value(),
+  )
+  x.standard().a.equals_by_value(y.standard().a)
+  x.standard().b.equals_by_value(y.standard().b)
+}

@@ -13,3 +13,6 @@
 5. The remainders modulo a value have each possible remainder exactly once.
 6. The points at a squared distance are all at that distance, and none is missing or repeated. The same goes for the ways to write a number as two squares.
 7. No answer overflows or is rounded, however large my numbers are.
+
+## Other rules
+- When two quotients are equally near, the one with the smaller b wins, and then the one with the smaller a. So in a tie, dividing by a rotation of the divisor can leave a different remainder of the same size.

@@ -1,6 +1,6 @@
 // The mathematics that the package's claims are written in. None of this is compiled.
 
-part proofs/ring, proofs/rotation
+part proofs/ring, proofs/rotation, proofs/division
 
 // The number a + bw, where w is i on the square lattice and ω on the triangular one. Either way,
 // w² = trace·w - 1, and the trace is 0 for i and -1 for ω.
@@ -35,3 +35,15 @@ pub spec fn is_standard(trace: Int, x: Number) -> Bool {
 
 // The number after the lattice's smallest turn, which multiplies it by i or by 1 + ω.
 pub spec fn turned(trace: Int, x: Number) -> Number { times(trace, x, Number { a: -trace, b: 1 }) }
+
+// Whether x / scale is at least as near to `point` as to any of that point's neighbors.
+pub spec fn is_nearest(trace: Int, x: Number, scale: Int, point: Number) -> Bool {
+  is_in_cell(trace, Number { a: x.a - point.a * scale, b: x.b - point.b * scale }, scale)
+}
+
+// Whether x / scale is in the square or the hexagon of points that are nearest to the origin.
+spec fn is_in_cell(trace: Int, x: Number, scale: Int) -> Bool {
+  -scale <= 2 * x.a + trace * x.b <= scale
+    and -scale <= 2 * x.b + trace * x.a <= scale
+    and -scale <= x.a + x.b <= scale
+}

@@ -4,7 +4,7 @@
 
 pub module
 
-part rotation
+part rotation, division
 
 import big { Integer }
 import ./algebra

@@ -11,3 +11,8 @@ pub proof fn times_is_associative(trace: Int, x: Number, y: Number, z: Number) {
   require trace == 0 or trace == -1
   claim times(trace, times(trace, x, y), z) == times(trace, x, times(trace, y, z))
 }
+
+pub proof fn only_zero_has_no_size(trace: Int, x: Number) {
+  require trace == 0 or trace == -1
+  claim norm(trace, x) >= 0 and (norm(trace, x) == 0) == (x == zero())
+}

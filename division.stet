@@ -1,0 +1,92 @@
+// Division with the smallest possible remainder.
+
+part of plane
+
+pub data Division { quotient: Point, remainder: Point }
+
+pub data DivisionByZero {}
+
+pub DivisionByZero is Shown {
+  fn text(self) -> Text { "can't divide by zero" }
+}
+
+// Divides, and rounds the quotient to the nearest lattice point. The remainder's norm is at most a
+// half (square) or a third (triangular) of the divisor's. Points that differ by a multiple of the
+// divisor get the same remainder.
+pub fn Point.div_rem(self, divisor: Point) -> Division fails DivisionByZero {
+  require divisor.lattice == @lattice
+  spec trace = @lattice.trace
+
+  claim fails == (divisor.value() == algebra.zero())
+  claim if succeeds {
+    result.quotient.lattice == @lattice and result.remainder.lattice == @lattice
+  }
+
+  claim if succeeds {
+    spec multiple = algebra.times(trace, result.quotient.value(), divisor.value())
+    algebra.plus(multiple, result.remainder.value()) == @value()
+  }
+
+  claim if succeeds {
+    spec left = algebra.norm(trace, result.remainder.value())
+    spec whole = algebra.norm(trace, divisor.value())
+    0 <= left < whole and (if @lattice == :square { 2 } else { 3 }) * left <= whole
+  }
+
+  proof algebra.only_zero_has_no_size(trace, divisor.value())
+  if divisor.is_zero() { fail DivisionByZero {} }
+
+  // Multiplying both sides by the divisor's conjugate leaves a whole number to divide by.
+  quotient = @mul(divisor.conjugate()).div_nearest(divisor.norm())
+  remainder = @sub(quotient.mul(divisor))
+  proof algebra.nearest_leaves_little(
+    trace,
+    @value(),
+    divisor.value(),
+    quotient.value(),
+    remainder.value(),
+  )
+  Division { quotient, remainder }
+}
+
+// Returns the lattice point that's nearest to self / scale.
+fn Point.div_nearest(self, scale: Integer) -> Point {
+  proved require scale.value() > 0
+  claim result.lattice == @lattice
+  claim algebra.is_nearest(@lattice.trace, @value(), scale.value(), result.value())
+
+  a = @a.div_rem_floor(scale) else panic("the scale is positive")
+  b = @b.div_rem_floor(scale) else panic("the scale is positive")
+  (step_a, step_b) = @lattice.nearest_corner(a.remainder, b.remainder, scale)
+  Point { lattice: @lattice, a: a.quotient.add_int(step_a), b: b.quotient.add_int(step_b) }
+}
+
+// Returns the corner of the cell from (0, 0) to (1, 1) that's nearest to (x, y) / scale. Rounding
+// each coordinate by itself would sometimes miss it on the triangular lattice.
+fn Lattice.nearest_corner(self, x: Integer, y: Integer, scale: Integer) -> (Int, Int) {
+  proved require 0 <= x.value() < scale.value() and 0 <= y.value() < scale.value()
+  claim algebra.is_nearest(@trace, Number { a: x.value(), b: y.value() }, scale.value(), Number {
+    a: result.0,
+    b: result.1,
+  })
+
+  // Each gain is in proportion to how much less the squared distance is than from (0, 0).
+  gain_a = x.mul_int(2).add(y.mul_int(@trace)).sub(scale)
+  gain_b = y.mul_int(2).add(x.mul_int(@trace)).sub(scale)
+  gain_both = gain_a.add(gain_b).sub(scale.mul_int(@trace))
+
+  // A tie goes to the corner that comes first here.
+  var corner = (0, 0), best = Integer.from_int(0)
+  if gain_a.compare(best) > 0 {
+    corner = (1, 0)
+    best = gain_a
+  }
+
+  if gain_b.compare(best) > 0 {
+    corner = (0, 1)
+    best = gain_b
+  }
+
+  if gain_both.compare(best) > 0 { corner = (1, 1) }
+  corner
+}

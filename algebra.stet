@@ -1,6 +1,6 @@
 // The mathematics that the package's claims are written in. None of this is compiled.
 
-part proofs/ring, proofs/rotation, proofs/division
+part proofs/ring, proofs/rotation, proofs/division, proofs/divisors
 
 // The number a + bw, where w is i on the square lattice and ω on the triangular one. Either way,
 // w² = trace·w - 1, and the trace is 0 for i and -1 for ω.
@@ -46,4 +46,8 @@ spec fn is_in_cell(trace: Int, x: Number, scale: Int) -> Bool {
   -scale <= 2 * x.a + trace * x.b <= scale
     and -scale <= 2 * x.b + trace * x.a <= scale
     and -scale <= x.a + x.b <= scale
+}
+
+pub spec fn divides(trace: Int, divisor: Number, x: Number) -> Bool {
+  any quotient: Number { times(trace, quotient, divisor) == x }
 }

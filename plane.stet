@@ -4,7 +4,7 @@
 
 pub module
 
-part rotation, division
+part rotation, division, divisors
 
 import big { Integer }
 import ./algebra

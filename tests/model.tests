@@ -26,6 +26,17 @@ pub fn Spot.times(self, other: Spot) -> Spot {
   Spot { ..self, x: (@x * other.x - @d() * @y * other.y) / 2, y: (@x * other.y + @y * other.x) / 2 }
 }
 
+// Whether other / self is on the lattice.
+pub fn Spot.divides(self, other: Spot) -> Bool {
+  norm = @norm()
+  if norm == 0 { return other.norm() == 0 }
+
+  scaled = other.times(Spot { ..self, y: -@y })
+  if scaled.x % norm != 0 or scaled.y % norm != 0 { return false }
+  (x, y) = (scaled.x / norm, scaled.y / norm)
+  if @lattice == :square { x % 2 == 0 and y % 2 == 0 } else { (x + y) % 2 == 0 }
+}
+
 // Returns every point whose coordinates are both from -reach to reach.
 pub fn grid(lattice: Lattice, reach: Int) -> List<Point> {
   var points = List<Point>()

@@ -4,7 +4,7 @@
 
 pub module
 
-part rotation, division, divisors
+part rotation, division, divisors, remainders
 
 import big { Integer }
 import ./algebra

@@ -1,0 +1,26 @@
+// Shorthands for arithmetic on big natural numbers, where a divisor is known not to be zero.
+
+import big { Nat }
+
+pub fn nat(n: Int) -> Nat {
+  require n >= 0
+
+  Nat.from_u64(u64(n))
+}
+
+pub fn modulo(n: Nat, divisor: Nat) -> Nat {
+  division = n.div_rem(divisor) else panic("the divisor isn't zero")
+  division.remainder
+}
+
+pub fn small_modulo(n: Nat, divisor: Int) -> Int {
+  require divisor > 0
+
+  Int(modulo(n, nat(divisor)).to_u64() else panic("a remainder is below its divisor"))
+}
+
+// Returns the square root, or none if n isn't a square.
+pub fn exact_sqrt(n: Nat) -> Nat? {
+  root = n.sqrt()
+  if root.mul(root) == n { root } else { none }
+}

@@ -24,3 +24,9 @@ pub fn exact_sqrt(n: Nat) -> Nat? {
   root = n.sqrt()
   if root.mul(root) == n { root } else { none }
 }
+
+// Returns n / divisor, or none if that isn't a whole number.
+pub fn exact_quotient(n: Nat, divisor: Nat) -> Nat? {
+  division = try n.div_rem(divisor)
+  if division.remainder.is_zero() { division.quotient } else { none }
+}

@@ -4,10 +4,12 @@
 
 pub module
 
-part rotation, division, divisors, remainders
+part rotation, division, divisors, remainders, primes
 
-import big { Integer }
+import big { Integer, Nat }
 import ./algebra
+import ./integers/naturals { modulo, nat, small_modulo }
+import ./integers/primality
 
 // A point as claims see it, with exact coordinates. Code never holds one.
 pub type Number = algebra.Number

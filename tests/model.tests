@@ -37,6 +37,14 @@ pub fn Spot.divides(self, other: Spot) -> Bool {
   if @lattice == :square { x % 2 == 0 and y % 2 == 0 } else { (x + y) % 2 == 0 }
 }
 
+// Whether the point has size, and no divisor but units and its own rotations. If it had one, it
+// would have one whose norm is at most the square root of its own.
+pub fn Spot.is_prime(self) -> Bool {
+  limit = @norm().isqrt()
+  divisors = grid(@lattice, 2 * limit.isqrt()).map(spot)
+  @norm() > 1 and not divisors.any(d => 1 < d.norm() <= limit and d.divides(self))
+}
+
 // Returns every point whose coordinates are both from -reach to reach.
 pub fn grid(lattice: Lattice, reach: Int) -> List<Point> {
   var points = List<Point>()

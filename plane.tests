@@ -1,0 +1,29 @@
+// The tests of the public interface are in tests/.
+import ./tests/model { grid, spot }
+
+test "the primes are the points that have no smaller divisor" {
+  for point in grid(each(Lattice.all), 15) { expect point.is_prime() == spot(point).is_prime() }
+}
+
+test "an ordinary prime is a rotation of the product of the primes that it breaks into" {
+  lattice = each(Lattice.all)
+  large = [61, 89, 127].map(bits => nat(1).shl(Size(bits)).checked_sub(nat(1)) else never)
+  for prime in primality.small_primes.map(nat) + large + [nat(1_000_000_009)] {
+    parts: List<Point> = match lattice.splitting(prime) {
+      :inert(only) => [only]
+      :ramified(root) => [root, root]
+      :split(first, second) => {
+        expect first != second
+        [first, second]
+      }
+    }
+
+    var product = lattice.point(1, 0)
+    for part in parts {
+      expect part.is_prime() and part.standard() == part
+      product = product.mul(part)
+    }
+
+    expect product.standard() == lattice.whole(prime)
+  }
+}

@@ -1,0 +1,59 @@
+// The primes of a lattice, and how ordinary primes break into them.
+
+part of plane
+
+// What becomes of an ordinary prime on a lattice. Each point is a standard representative.
+type Splitting =
+  | inert(Point)         // It's still prime.
+  | ramified(Point)      // It's a rotation of this prime's square.
+  | split(Point, Point)  // It's a rotation of the product of these two, which are mirror images.
+
+// Whether the point is neither zero nor a unit, and isn't a product of two smaller points. This is
+// fast even where factoring is slow.
+pub fn Point.is_prime(self) -> Bool {
+  standard = @standard()
+  if not standard.b.is_zero() { return primality.is_prime(@norm().magnitude) }
+
+  whole = standard.a.magnitude
+  primality.is_prime(whole) and @lattice.is_inert(whole)
+}
+
+fn Lattice.unit_count(self) -> Int {
+  if self == :square { 4 } else { 6 }
+}
+
+// The one ordinary prime that's a rotation of a square.
+fn Lattice.ramified_prime(self) -> Nat {
+  nat(if self == :square { 2 } else { 3 })
+}
+
+fn Lattice.is_inert(self, prime: Nat) -> Bool {
+  prime != @ramified_prime() and small_modulo(prime, @unit_count()) != 1
+}
+
+// Returns a whole number as a point on the real axis.
+fn Lattice.whole(self, n: Nat) -> Point {
+  Point { lattice: self, a: n.to_integer(), b: Integer.from_int(0) }
+}
+
+fn Lattice.splitting(self, prime: Nat) -> Splitting {
+  if @is_inert(prime) { return :inert(@whole(prime)) }
+
+  turn = @point(1, 0).rotate()
+  if prime == @ramified_prime() { return :ramified(turn.add(@point(1, 0))) }
+
+  // Modulo one of the prime's two factors, `turn` equals a whole number of the same order, 4 or 6.
+  // That factor then divides their difference. A third or more of the bases give such a number.
+  exponent = (prime.div_rem(nat(@unit_count())) else panic("a lattice has units")).quotient
+  var base = 2
+  loop {
+    root = big.pow_mod(nat(base), exponent, prime) else panic("a prime isn't zero")
+    difference = @whole(root).sub(turn)
+    if modulo(difference.norm().magnitude, prime).is_zero() {
+      factor = difference.gcd(@whole(prime))
+      return :split(factor, factor.conjugate().standard())
+    }
+
+    base += 1
+  }
+}

@@ -51,3 +51,9 @@ spec fn is_in_cell(trace: Int, x: Number, scale: Int) -> Bool {
 pub spec fn divides(trace: Int, divisor: Number, x: Number) -> Bool {
   any quotient: Number { times(trace, quotient, divisor) == x }
 }
+
+pub spec fn power(trace: Int, x: Number, exponent: Int) -> Number {
+  decreases exponent
+
+  if exponent <= 0 { one() } else { times(trace, power(trace, x, exponent - 1), x) }
+}

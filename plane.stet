@@ -4,11 +4,12 @@
 
 pub module
 
-part rotation, division, divisors, remainders, primes
+part rotation, division, divisors, remainders, primes, factoring
 
 import big { Integer, Nat }
 import ./algebra
-import ./integers/naturals { modulo, nat, small_modulo }
+import ./integers/factors { prime_powers }
+import ./integers/naturals { exact_quotient, modulo, nat, small_modulo }
 import ./integers/primality
 
 // A point as claims see it, with exact coordinates. Code never holds one.

@@ -14,7 +14,7 @@ pub fn Modulus.new(n: Nat) -> Modulus {
   require n.is_odd()
 
   Modulus {
-    n,
+    n: copy n,
     inverse: limbs.montgomery_inverse(n.limbs[0]),
     scratch: List.filled(2 * n.limbs.size, u64(0)),
   }

@@ -22,12 +22,12 @@ pub fn find_divisor(n: Nat) -> Nat {
 fn walk(edit ring: Modulus, increment: Residue) -> Nat {
   var x = ring.residue(2), lap = batch_size
   loop {
-    marker = x
+    marker = copy x
     for _ in 0..lap by batch_size {
       var replay = x, product = ring.residue(1)
       for _ in 0..batch_size {
         x = step(edit ring, x, increment)
-        product = ring.mul(product, ring.sub(x, marker))
+        product = ring.mul(product, ring.sub(copy x, marker))
       }
 
       if ring.common_factor(product) == nat(1) { continue }
@@ -35,7 +35,7 @@ fn walk(edit ring: Modulus, increment: Residue) -> Nat {
       // The batch may have met several factors, so this goes back for the first.
       loop {
         replay = step(edit ring, replay, increment)
-        divisor = ring.common_factor(ring.sub(replay, marker))
+        divisor = ring.common_factor(ring.sub(copy replay, marker))
         if divisor != nat(1) { return divisor }
       }
     }

@@ -1,0 +1,56 @@
+import big { Integer }
+import plane { Factorization, Lattice, Point, ZeroHasNoFactorization, eisenstein, gaussian }
+import ./model { grid, spot }
+
+expect "{gaussian(30, 0).factor()}" == "(-1)(1 + i)^2(2 + i)(1 + 2i)(3)"
+expect "{eisenstein(42, 0).factor()}" == "(-1 - ω)(2 + ω)^2(2)(3 + ω)(3 + 2ω)"
+expect "{gaussian(3, 4).factor()}" == "(2 + i)^2"
+expect "{gaussian(0, -1).factor()}" == "-i"
+expect "{gaussian(1, 0).factor()}" == "1"
+expect gaussian(0, 0).factor() fails ZeroHasNoFactorization {}
+expect eisenstein(0, 0).factor() fails ZeroHasNoFactorization {}
+
+fn expect_factors_of(point: Point, factored: Factorization) {
+  var product = factored.unit
+  for factor in factored.factors {
+    expect factor.prime.is_prime() and factor.prime.standard() == factor.prime
+    for _ in 0..factor.exponent { product = product.mul(factor.prime) }
+  }
+
+  expect factored.unit.is_unit() and product == point
+}
+
+test "every small point is the product of its unit and its primes, which are in order" {
+  for point in grid(each(Lattice.all), 18).filter(point => not point.is_zero()) {
+    factored = point.factor()
+    expect_factors_of(point, factored)
+    primes = factored.factors.map(factor => spot(factor.prime))
+    expect primes.all(prime => prime.is_prime())
+    for at in 1..primes.size {
+      expect (primes[at - 1].norm(), primes[at - 1].y) < (primes[at].norm(), primes[at].y)
+    }
+  }
+}
+
+test "products of points factor" (lattice: Lattice, pairs: [(i16, i16); 5]) {
+  var point = lattice.point(1, 0)
+  for (a, b) in pairs { point = point.mul(lattice.point(a, b)) }
+  if point.is_zero() {
+    expect point.factor() fails ZeroHasNoFactorization {}
+  } else {
+    expect_factors_of(point, point.factor())
+  }
+}
+
+test "the ends of an Int's range factor" {
+  ends = [Int.min_value(), Int.max_value()]
+  point = each(Lattice.all).point(ends[each(0..2)], ends[each(0..2)])
+  expect_factors_of(point, point.factor())
+}
+
+test "a large prime that the coordinates share isn't searched for" {
+  lattice = each(Lattice.all)
+  shared = Point { lattice, a: Integer.from_int(2).pow(127).sub_int(1), b: Integer.from_int(0) }
+  point = shared.mul(lattice.point(1_000_000_000_000_000_000, 1957))  // Its norm is prime.
+  expect_factors_of(point, point.factor())
+}

@@ -16,3 +16,4 @@
 
 ## Other rules
 - When two quotients are equally near, the one with the smaller b wins, and then the one with the smaller a. So in a tie, dividing by a rotation of the divisor can leave a different remainder of the same size.
+- The order of `remainders` is fixed and starts with zero, but has no other meaning.

@@ -4,7 +4,7 @@
 
 pub module
 
-part rotation, division, divisors, remainders, primes, factoring
+part rotation, division, divisors, remainders, primes, factoring, circles
 
 import big { Integer, Nat }
 import ./algebra
@@ -82,6 +82,17 @@ pub fn Point.mul(self, other: Point) -> Point {
     a: @a.mul(other.a).sub(w_squared_count),
     b: @a.mul(other.b).add(@b.mul(other.a)).add(w_squared_count.mul_int(@lattice.trace)),
   }
+}
+
+// Returns the point to a power. Anything to the power 0 is 1.
+pub fn Point.pow(self, exponent: Size) -> Point {
+  var power = @lattice.point(1, 0)
+  for bit in reverse 0..exponent.bit_width() {
+    power = power.mul(power)
+    if (exponent >> bit) % 2 == 1 { power = power.mul(self) }
+  }
+
+  power
 }
 
 // Returns the mirror image in the real axis.

@@ -25,6 +25,14 @@ test "the norms of large points multiply" (lattice: Lattice, x: Pair, y: Pair) {
   expect x.on(lattice).mul(y.on(lattice)).norm() == x.on(lattice).norm().mul(y.on(lattice).norm())
 }
 
+test "a power is a repeated product" (lattice: Lattice, pair: Pair) {
+  var product = lattice.point(1, 0)
+  for exponent in 0..12 {
+    expect pair.on(lattice).pow(exponent) == product
+    product = product.mul(pair.on(lattice))
+  }
+}
+
 test "the ends of an Int's range don't overflow" {
   corner = gaussian(Int.min_value(), Int.min_value())
   expect corner.to_ints() == (Int.min_value(), Int.min_value())

@@ -1,0 +1,67 @@
+// The lattice points on a circle around the origin, and sums of two squares.
+
+part of plane
+
+// Returns every point whose squared distance from the origin (its norm) is the given one,
+// counterclockwise from the positive real axis. A negative number has none.
+pub fn Lattice.points_at(self, squared_distance: Int) -> List<Point> {
+  @points_at_big(Integer.from_int(squared_distance))
+}
+
+// The same as `points_at`, for a number of any size. It factors that number.
+pub fn Lattice.points_at_big(self, squared_distance: Integer) -> List<Point> {
+  if squared_distance.is_zero() { return [@point(0, 0)] }
+
+  sector = @standard_points_at(squared_distance)
+  @units().flat_map(unit => sector.map(point => point.mul(unit)))
+}
+
+// Returns every (a, b) for which a² + b² = n and 0 <= a <= b, smallest a first. For each order and
+// sign as well, use `Lattice.square.points_at`.
+pub fn two_squares(n: Int) -> List<(Int, Int)> {
+  two_squares_big(Integer.from_int(n)).map(((a, b)) => {
+    (a.to_int() else panic("a is at most n"), b.to_int() else panic("b is at most n"))
+  })
+}
+
+// The same as `two_squares`, for a number of any size. It factors that number.
+pub fn two_squares_big(n: Integer) -> List<(Integer, Integer)> {
+  if n.is_zero() { return [(n, n)] }
+
+  Lattice.square.standard_points_at(n)
+    .filter(point => point.b.compare(point.a) <= 0)
+    .map(point => (point.b, point.a))
+}
+
+// Returns the standard points whose norm is n, in order of angle.
+fn Lattice.standard_points_at(self, n: Integer) -> List<Point> {
+  require not n.is_zero()
+
+  if n.negative { return [] }
+
+  // Points factor uniquely, so each one is a product of one choice for each prime power in n.
+  choices =
+    prime_powers(n.magnitude).map(power => @splitting(power.prime).with_norm(power.exponent))
+
+  // The products multiply quickly, so this looks for a dead end before it makes any.
+  if choices.any(options => options.is_empty()) { return [] }
+
+  var points: List<Point> = [@point(1, 0)]
+  for options in choices {
+    points = points.flat_map(point => options.map(option => point.mul(option).standard()))
+  }
+
+  // On one circle, within the standard sector, b grows with the angle.
+  points.sort_with((x, y) => x.b.compare(y.b) < 0)
+  points
+}
+
+// Returns the points, up to rotation, whose norm is the ordinary prime to this power.
+fn Splitting.with_norm(self, exponent: Size) -> List<Point> {
+  match self {
+    :inert(prime) => if exponent % 2 == 0 { [prime.pow(exponent / 2)] } else { [] }
+    :ramified(prime) => [prime.pow(exponent)]
+    :split(first, second) =>
+      List.filled_by(exponent + 1, count => first.pow(count).mul(second.pow(exponent - count)))
+  }
+}

@@ -1,6 +1,7 @@
 // Factors whole numbers into primes.
 
 import big { Nat }
+import ./curves
 import ./naturals { exact_quotient, exact_sqrt, nat }
 import ./primality { is_prime, small_primes }
 import ./rho
@@ -43,7 +44,7 @@ fn any_prime_factor(n: Nat) -> Nat {
   while not is_prime(factor) {
     // Squares are common here, as squared distances, and their roots may be too large to search
     // for.
-    factor = exact_sqrt(factor) else rho.find_divisor(factor)
+    factor = exact_sqrt(factor) else rho.find_divisor(factor) else curves.find_divisor(factor)
   }
 
   factor

@@ -42,3 +42,6 @@ expect factored("1000000021000000147000000343") == "1000000007^3"
 
 expect factored("383123885216472214589586755549637256619304505646776321")
   == "618970019642690137449562111^2"
+
+expect factored("340282366920938463463374607431768211457")
+  == "59649589127497217^1 5704689200685129054721^1"

@@ -7,11 +7,15 @@ import ./naturals { nat }
 // A gcd costs far more than a step, so this many steps share one.
 const batch_size = 128
 
-// Returns a divisor of an odd composite number, other than 1 and the number itself.
-pub fn find_divisor(n: Nat) -> Nat {
+// This reaches factors of about nine digits. Beyond that, elliptic curves are faster.
+const longest_lap = 1 << 14
+
+// Returns a divisor of an odd composite number, other than 1 and the number itself, or none if its
+// factors are too large to be found quickly.
+pub fn find_divisor(n: Nat) -> Nat? {
   var ring = Modulus.new(n), increment = 1
   loop {
-    divisor = walk(edit ring, ring.residue(increment))
+    divisor = try walk(edit ring, ring.residue(increment))
     if divisor != n { return divisor }
     increment += 1
   }
@@ -19,9 +23,9 @@ pub fn find_divisor(n: Nat) -> Nat {
 
 // Repeats x → x² + increment until x meets an earlier value modulo some factor, and returns that
 // factor. It's the whole modulus if that happens for every prime at the same step.
-fn walk(edit ring: Modulus, increment: Residue) -> Nat {
+fn walk(edit ring: Modulus, increment: Residue) -> Nat? {
   var x = ring.residue(2), lap = batch_size
-  loop {
+  while lap <= longest_lap {
     marker = copy x
     for _ in 0..lap by batch_size {
       var replay = x, product = ring.residue(1)
@@ -42,6 +46,8 @@ fn walk(edit ring: Modulus, increment: Residue) -> Nat {
 
     lap *= 2
   }
+
+  none
 }
 
 fn step(edit ring: Modulus, take x: Residue, increment: Residue) -> Residue {

@@ -37,6 +37,8 @@ pub fn Point.gcd(self, other: Point) -> Point {
     }
   }
 
+  claim terminates
+
   var x = self, y = other
   while not y.is_zero() {
     invariant x.lattice == @lattice and y.lattice == @lattice

@@ -38,12 +38,15 @@ pub fn Point.standard(self) -> Point {
   claim result.lattice == @lattice
   claim algebra.is_standard(@lattice.trace, result.value())
   claim algebra.is_rotation(@lattice.trace, @value(), result.value())
+  claim terminates
+  claim never panics
 
   proof algebra.is_own_rotation(@lattice.trace, @value())
   var point = self
   while not point.is_standard() {
     invariant point.lattice == @lattice
     invariant algebra.is_rotation(@lattice.trace, @value(), point.value())
+    decreases algebra.turns_to_standard(@lattice.trace, point.value())
 
     proof algebra.turning_is_rotation(@lattice.trace, @value(), point.value())
     point = point.rotate()

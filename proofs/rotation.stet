@@ -2,6 +2,17 @@
 
 part of algebra
 
+// How many turns take x into the standard sector.
+pub spec fn turns_to_standard(trace: Int, x: Number) -> Int {
+  once = turned(trace, x)
+  twice = turned(trace, once)
+  if is_standard(trace, x) { return 0 }
+  if is_standard(trace, once) { return 1 }
+  if is_standard(trace, twice) { return 2 }
+  if is_standard(trace, turned(trace, twice)) { return 3 }
+  if is_standard(trace, turned(trace, turned(trace, twice))) { 4 } else { 5 }
+}
+
 proof fn rotates_by(trace: Int, x: Number, unit: Number, y: Number) {
   require norm(trace, unit) == 1, times(trace, x, unit) == y
   claim is_rotation(trace, x, y)

@@ -33,7 +33,6 @@ pub fn Point.div_rem(self, divisor: Point) -> Division fails DivisionByZero {
     0 <= left < whole and (if @lattice == :square { 2 } else { 3 }) * left <= whole
   }
 
-  proof algebra.only_zero_has_no_size(trace, divisor.value())
   if divisor.is_zero() { fail DivisionByZero {} }
 
   // Multiplying both sides by the divisor's conjugate leaves a whole number to divide by.

@@ -7,10 +7,7 @@ pub fn Point.divides(self, other: Point) -> Bool {
   require other.lattice == @lattice
   claim result == algebra.divides(@lattice.trace, @value(), other.value())
 
-  division = other.div_rem(self) catch DivisionByZero(_) {
-    proof algebra.divides_zero(@lattice.trace, @value())
-    return other.is_zero()
-  }
+  division = other.div_rem(self) catch DivisionByZero(_) { return other.is_zero() }
 
   proof algebra.multiples_leave_nothing(
     @lattice.trace,

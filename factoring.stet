@@ -41,7 +41,6 @@ pub fn Point.factor(self) -> Factorization fails ZeroHasNoFactorization {
   var factors = List<Factor>(), rest = self
   for prime in @candidate_primes() {
     invariant rest.lattice == @lattice
-    invariant every factor in factors { factor.prime.lattice == @lattice and factor.exponent > 0 }
     invariant algebra.times(trace, product(trace, factors), rest.value()) == @value()
 
     exponent = rest.divide_out(prime)
@@ -94,7 +93,6 @@ fn Point.divide_out(edit self, prime: Point) -> Size {
 
   var exponent: Size = 0
   loop {
-    invariant @lattice == prime.lattice
     invariant algebra.times(trace, algebra.power(trace, prime.value(), exponent), @value())
       == (old self).value()
 

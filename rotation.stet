@@ -45,7 +45,6 @@ pub fn Point.standard(self) -> Point {
   var point = self
   while not point.is_standard() {
     invariant point.lattice == @lattice
-    invariant algebra.is_rotation(@lattice.trace, @value(), point.value())
     decreases algebra.turns_to_standard(@lattice.trace, point.value())
 
     proof algebra.turning_is_rotation(@lattice.trace, @value(), point.value())

@@ -2,31 +2,9 @@
 
 part of algebra
 
-proof fn square_is_bounded(n: Int, bound: Int) {
-  require -bound <= n <= bound
-  claim n * n <= bound * bound
-}
-
-proof fn hexagon_is_bounded(u: Int, v: Int, bound: Int) {
-  require -bound <= u <= bound, -bound <= v <= bound, -bound <= u + v <= bound
-  claim u * u + u * v + v * v <= bound * bound
-
-  square_is_bounded(u, bound)
-  square_is_bounded(v, bound)
-  square_is_bounded(u + v, bound)
-  prove u * v >= 0 or u * (u + v) <= 0 or v * (u + v) <= 0
-}
-
 proof fn cell_is_small(trace: Int, x: Number, scale: Int) {
   require trace == 0 or trace == -1, is_in_cell(trace, x, scale)
   claim (2 - trace) * norm(trace, x) <= scale * scale
-
-  if trace == 0 {
-    square_is_bounded(2 * x.a, scale)
-    square_is_bounded(2 * x.b, scale)
-  } else {
-    hexagon_is_bounded(2 * x.a - x.b, 2 * x.b - x.a, scale)
-  }
 }
 
 proof fn cancel_scale(n: Int, scale: Int) {
@@ -57,7 +35,5 @@ pub proof fn nearest_leaves_little(
   prove error == Number { a: scaled.a - quotient.a * scale, b: scaled.b - quotient.b * scale }
   cell_is_small(trace, error, scale)
   norms_multiply(trace, remainder, conjugate(trace, divisor))
-  prove norm(trace, conjugate(trace, divisor)) == scale
   cancel_scale((2 - trace) * norm(trace, remainder), scale)
-  only_zero_has_no_size(trace, remainder)
 }

@@ -17,11 +17,7 @@ proof fn divides_with(trace: Int, d: Number, quotient: Number, x: Number) {
   claim divides(trace, d, x)
 }
 
-pub proof fn divides_zero(trace: Int, d: Number) {
-  claim divides(trace, d, zero())
-
-  divides_with(trace, d, zero(), zero())
-}
+pub proof fn divides_zero(trace: Int, d: Number) { claim divides(trace, d, zero()) }
 
 proof fn divides_combination(trace: Int, d: Number, k: Number, x: Number, y: Number) {
   require trace == 0 or trace == -1
@@ -36,7 +32,6 @@ proof fn divides_combination(trace: Int, d: Number, k: Number, x: Number, y: Num
       }
     }
   } by {
-    times_is_associative(trace, k, p, d)
     divides_with(trace, d, plus(times(trace, k, p), q), plus(times(trace, k, x), y))
   }
 }
@@ -71,7 +66,6 @@ pub proof fn euclid_step(trace: Int, x: Number, y: Number, quotient: Number, rem
   require trace == 0 or trace == -1, plus(times(trace, quotient, y), remainder) == x
   claim have_same_divisors(trace, x, y, y, remainder)
 
-  prove plus(times(trace, negated(quotient), y), x) == remainder
   prove every d: Number {
     (divides(trace, d, x) and divides(trace, d, y))
       == (divides(trace, d, y) and divides(trace, d, remainder))
@@ -90,7 +84,6 @@ proof fn divides_rotation(trace: Int, d: Number, x: Number, y: Number) {
     if times(trace, x, unit) == y and divides(trace, d, x) { divides(trace, d, y) }
   } by {
     divides_combination(trace, d, unit, x, zero())
-    prove plus(times(trace, unit, x), zero()) == y
   }
 }
 
@@ -103,8 +96,6 @@ pub proof fn euclid_end(trace: Int, x: Number, gcd: Number) {
   prove every d: Number {
     divides(trace, d, zero()) and divides(trace, d, x) == divides(trace, d, gcd)
   } by {
-    divides_zero(trace, d)
     divides_rotation(trace, d, x, gcd)
-    divides_rotation(trace, d, gcd, x)
   }
 }

@@ -38,8 +38,6 @@ proof fn rotation_is_transitive(trace: Int, x: Number, y: Number, z: Number) {
       }
     }
   } by {
-    norms_multiply(trace, u, v)
-    times_is_associative(trace, x, u, v)
     rotates_by(trace, x, times(trace, u, v), z)
   }
 }
@@ -51,8 +49,6 @@ proof fn rotation_is_symmetric(trace: Int, x: Number, y: Number) {
   prove every u: Number {
     if norm(trace, u) == 1 and times(trace, x, u) == y { is_rotation(trace, y, x) }
   } by {
-    times_is_associative(trace, x, u, conjugate(trace, u))
-    prove times(trace, u, conjugate(trace, u)) == one()
     rotates_by(trace, y, conjugate(trace, u), x)
   }
 }
@@ -61,25 +57,13 @@ pub proof fn turning_is_rotation(trace: Int, x: Number, y: Number) {
   require trace == 0 or trace == -1, is_rotation(trace, x, y)
   claim is_rotation(trace, x, turned(trace, y))
 
-  rotates_by(trace, y, Number { a: -trace, b: 1 }, turned(trace, y))
   rotation_is_transitive(trace, x, y, turned(trace, y))
-}
-
-proof fn units_are_small(trace: Int, unit: Number) {
-  require trace == 0 or trace == -1, norm(trace, unit) == 1
-  claim -1 <= unit.a <= 1 and -1 <= unit.b <= 1
 }
 
 proof fn standard_rotations_are_equal(trace: Int, x: Number, y: Number) {
   require trace == 0 or trace == -1
   require is_standard(trace, x), is_standard(trace, y), is_rotation(trace, x, y)
   claim x == y
-
-  prove every u: Number {
-    if norm(trace, u) == 1 and times(trace, x, u) == y { x == y }
-  } by {
-    units_are_small(trace, u)
-  }
 }
 
 pub proof fn standard_is_unique(trace: Int, x: Number, y: Number, for_x: Number, for_y: Number) {
@@ -92,6 +76,7 @@ pub proof fn standard_is_unique(trace: Int, x: Number, y: Number, for_x: Number,
     rotation_is_symmetric(trace, y, for_y)
     rotation_is_transitive(trace, x, for_x, y)
   } else if is_rotation(trace, x, y) {
+    // The rotations lead from x's standard back to x, on to y, and then to y's standard.
     rotation_is_symmetric(trace, x, for_x)
     rotation_is_transitive(trace, for_x, x, y)
     rotation_is_transitive(trace, for_x, y, for_y)

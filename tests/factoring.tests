@@ -1,6 +1,7 @@
 import big { Integer }
-import plane { Factorization, Lattice, Point, ZeroHasNoFactorization, eisenstein, gaussian }
-import ./model { grid, spot }
+import plane { Factor, Factorization, Lattice, Point, ZeroHasNoFactorization, eisenstein, gaussian }
+import ./known { known_primes, ordinary_primes, whole }
+import ./model { grid, is_counterclockwise, spot }
 
 expect "{gaussian(30, 0).factor()}" == "(-1)(1 + i)^2(2 + i)(1 + 2i)(3)"
 expect "{eisenstein(42, 0).factor()}" == "(-1 - ω)(2 + ω)^2(2)(3 + ω)(3 + 2ω)"
@@ -18,6 +19,11 @@ fn expect_factors_of(point: Point, factored: Factorization) {
   }
 
   expect factored.unit.is_unit() and product == point
+  for at in 1..factored.factors.size {
+    (earlier, later) = (factored.factors[at - 1].prime, factored.factors[at].prime)
+    by_norm = earlier.norm().compare(later.norm())
+    expect by_norm < 0 or (by_norm == 0 and is_counterclockwise(earlier, later))
+  }
 }
 
 test "every small point is the product of its unit and its primes, which are in order" {
@@ -53,4 +59,41 @@ test "a large prime that the coordinates share isn't searched for" {
   shared = Point { lattice, a: Integer.from_int(2).pow(127).sub_int(1), b: Integer.from_int(0) }
   point = shared.mul(lattice.point(1_000_000_000_000_000_000, 1957))  // Its norm is prime.
   expect_factors_of(point, point.factor())
+}
+
+// Multiplies the powers of standard primes, and expects to get just those back, in the same order.
+fn expect_round_trip(powers: [(Point, Size)]) {
+  factors = powers.map(((prime, exponent)) => Factor { prime, exponent })
+  for unit in factors[0].prime.lattice.units() {
+    var point = unit
+    for factor in factors { point = point.mul(factor.prime.pow(factor.exponent)) }
+    expect point.factor() == Factorization { unit, factors }
+  }
+}
+
+test "primes whose norms are beyond an Int come back in order of norm" {
+  lattice = each(Lattice.all)
+  known = known_primes(lattice)
+  inert = whole(lattice, ordinary_primes(11)[2])  // Its norm has 61 digits.
+  expect_round_trip([(known[0], 3), (known[each(1..4)], 1), (inert, 1)])
+  expect_round_trip([(known[0], 1), (inert, 2), (known[4], 1)])
+}
+
+test "large primes of one norm come back in order of angle" {
+  // Each known prime is nearer to its sector's first edge than to its second.
+  for prime in known_primes(each(Lattice.all)) {
+    mirrored = prime.conjugate().standard()
+    expect_round_trip([(prime, 1), (mirrored, 1)])
+    expect_round_trip([(prime, 1), (mirrored, 2)])
+  }
+}
+
+test "a large ordinary prime has two factors if it splits, and otherwise one" {
+  (lattice, remainder) = (each(Lattice.all), each(1, 5, 7, 11))
+  splits = remainder % (if lattice == :square { 4 } else { 3 }) == 1
+  for prime in ordinary_primes(remainder) {
+    factored = whole(lattice, prime).factor()
+    expect_factors_of(whole(lattice, prime), factored)
+    expect factored.factors.size == if splits { 2 } else { 1 }
+  }
 }

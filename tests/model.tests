@@ -65,3 +65,7 @@ pub fn Pair.on(self, lattice: Lattice) -> Point {
     b: Integer.from_int(@b_high).shl(64).add_int(@b),
   }
 }
+
+// Whether the shorter turn from x to y is counterclockwise, by the sign of their cross product.
+// This works at any size.
+pub fn is_counterclockwise(x: Point, y: Point) -> Bool { x.a.mul(y.b).compare(x.b.mul(y.a)) > 0 }

@@ -1,7 +1,8 @@
 import big { Integer }
 import math { tau }
 import plane { Lattice, Point, gaussian, two_squares, two_squares_big }
-import ./model { grid, spot }
+import ./known { integer, ordinary_primes }
+import ./model { grid, is_counterclockwise, spot }
 
 expect two_squares(325) == [(1, 18), (6, 17), (10, 15)]
 expect two_squares(Int.min_value()) == []
@@ -63,4 +64,68 @@ test "one prime that rules out every point is noticed before the others are mult
   }
 
   expect Lattice.square.points_at_big(n) == []
+}
+
+// By theorems of Jacobi and Dirichlet, a circle's size is the number of units times a sum over the
+// divisors of n. Modulo 4 (square) or 3, a divisor that leaves 1 counts for it, and -1 against.
+fn circle_size(lattice: Lattice, powers: [(Integer, Size)]) -> Int {
+  modulus = if lattice == :square { 4 } else { 3 }
+  var divisors: List<Int> = [1]
+  for (prime, exponent) in powers {
+    division = prime.div_rem_floor(Integer.from_int(modulus)) else never
+    left = division.remainder.to_int() else never
+    divisors = divisors.flat_map(d => List.filled_by(exponent + 1, k => d * left.pow(k) % modulus))
+  }
+
+  surplus = divisors.count(d => d == 1) - divisors.count(d => d == modulus - 1)
+  surplus * if lattice == :square { 4 } else { 6 }
+}
+
+// Whether x's angle is less than y's, counting from 0° up to 360°.
+fn has_smaller_angle(x: Point, y: Point) -> Bool {
+  if is_below_180(x) == is_below_180(y) { is_counterclockwise(x, y) } else { is_below_180(x) }
+}
+
+fn is_below_180(point: Point) -> Bool { (point.b.sign(), point.a.sign()) > (0, 0) }
+
+// Checks the answers for a product of powers of distinct primes. Points that are on the circle, in
+// strict order and as many as the theorem says can only be the right ones.
+fn expect_whole_circle(lattice: Lattice, powers: [(Integer, Size)]) {
+  var n = integer("1")
+  for (prime, exponent) in powers { n = n.mul(prime.pow(exponent)) }
+
+  circle = lattice.points_at_big(n)
+  expect circle.size == circle_size(lattice, powers)
+  expect circle.all(point => point.lattice == lattice and point.norm() == n)
+  for at in 1..circle.size { expect has_smaller_angle(circle[at - 1], circle[at]) }
+
+  if lattice == :square {
+    eighth = circle.filter(point => not point.b.negative and point.b.compare(point.a) <= 0)
+    expect two_squares_big(n) == eighth.map(point => (point.b, point.a))
+  }
+}
+
+test "a circle whose coordinates are beyond an Int is complete and in order" {
+  small = ["2", "3", "5", "7", "13"].map(integer)
+  exponents: [Size; 5] =
+    each([0, 0, 0, 0, 45], [5, 4, 6, 4, 30], [6, 3, 2, 5, 30], [1, 1, 1, 1, 40])
+  expect_whole_circle(each(Lattice.all), List.filled_by(5, at => (small[at], exponents[at])))
+}
+
+test "a circle with a large prime factor of any kind is complete and in order" {
+  large = ordinary_primes(each(1, 5, 7, 11))
+  powers: [(Integer, Size); 3] = [(integer("13"), 2), (large[0], 2), (large[2], each(1, 2, 4))]
+  expect_whole_circle(each(Lattice.all), powers)
+}
+
+type Exponent = Int where 0 <= it <= 3
+
+test "the circle for a product of many primes is complete and in order" (
+  lattice: Lattice,
+  exponents: [Exponent; 6],
+) {
+  primes = ["2", "3", "13", "37", "1009", "1000033"].map(integer)
+  var powers: List<(Integer, Size)> = [(ordinary_primes(1)[2], 2)]
+  for at, prime in primes { powers.push((prime, exponents[at])) }
+  expect_whole_circle(lattice, powers)
 }

@@ -1,0 +1,32 @@
+import plane { Lattice, Point }
+import sim
+import tasks
+
+type Operation = add | sub | mul | div_rem | divides | gcd
+
+fn Operation.run(self, x: Point, y: Point) {
+  match self {
+    :add => _ = x.add(y)
+    :sub => _ = x.sub(y)
+    :mul => _ = x.mul(y)
+    :div_rem => _ = x.div_rem(y) catch plane.DivisionByZero(_) { return }
+    :divides => _ = x.divides(y)
+    :gcd => _ = x.gcd(y)
+  }
+}
+
+// A zero matters, since with one some operations would have an answer before they combined
+// anything.
+test "combining points of different lattices panics, even if one is zero" {
+  operation = each(Operation.all)
+  (lattice, other) = each((Lattice.square, Lattice.triangular), (:triangular, :square))
+  x = lattice.point(each(0, 7), 0)
+  (a, b) = each((0, 0), (2, 1))
+  expect tasks.isolated(() => operation.run(x, lattice.point(a, b))) succeeds
+
+  sim.allow_panics(1)
+  expect tasks.isolated(() => operation.run(x, other.point(a, b))) fails tasks.StopReport {
+    reason: :panic,
+    ..,
+  }
+}

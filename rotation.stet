@@ -63,17 +63,16 @@ fn Point.is_standard(self) -> Bool {
 }
 
 // Two points have the same standard representative exactly when one is a rotation of the other.
+// `standard` is proved to end and not to panic, so it returns unless memory runs out.
 pub proof fn rotations_share_a_standard(x: Point, y: Point) {
   require x.lattice == y.lattice
-  claim (x.standard() == y.standard()) == algebra.is_rotation(x.lattice.trace, x.value(), y.value())
+  claim if x.standard() returns for_x and y.standard() returns for_y {
+    (for_x == for_y) == algebra.is_rotation(x.lattice.trace, x.value(), y.value())
+  }
 
-  algebra.standard_is_unique(
-    x.lattice.trace,
-    x.value(),
-    y.value(),
-    x.standard().value(),
-    y.standard().value(),
-  )
-  x.standard().a.equals_by_value(y.standard().a)
-  x.standard().b.equals_by_value(y.standard().b)
+  if x.standard() returns for_x and y.standard() returns for_y {
+    algebra.standard_is_unique(x.lattice.trace, x.value(), y.value(), for_x.value(), for_y.value())
+    for_x.a.equals_by_value(for_y.a)
+    for_x.b.equals_by_value(for_y.b)
+  }
 }

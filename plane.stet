@@ -86,8 +86,18 @@ pub fn Point.mul(self, other: Point) -> Point {
 
 // Returns the point to a power. Anything to the power 0 is 1.
 pub fn Point.pow(self, exponent: Size) -> Point {
+  spec trace = @lattice.trace
+
+  claim result.lattice == @lattice and result.value() == algebra.power(trace, @value(), exponent)
+  claim terminates
+
   var power = @lattice.point(1, 0)
   for bit in reverse 0..exponent.bit_width() {
+    invariant power.lattice == @lattice
+    invariant power.value() == algebra.power(trace, @value(), exponent >> bit)
+
+    proof algebra.exponents_add(trace, @value(), exponent >> (bit + 1), exponent >> (bit + 1))
+    prove exponent >> bit == 2 * (exponent >> (bit + 1)) + (exponent >> bit) % 2
     power = power.mul(power)
     if (exponent >> bit) % 2 == 1 { power = power.mul(self) }
   }

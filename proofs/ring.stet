@@ -16,3 +16,14 @@ pub proof fn only_zero_has_no_size(trace: Int, x: Number) {
   require trace == 0 or trace == -1
   claim norm(trace, x) >= 0 and (norm(trace, x) == 0) == (x == zero())
 }
+
+pub proof fn exponents_add(trace: Int, x: Number, m: Int, n: Int) {
+  require trace == 0 or trace == -1, m >= 0, n >= 0
+  decreases n
+  claim power(trace, x, m + n) == times(trace, power(trace, x, m), power(trace, x, n))
+
+  if n > 0 {
+    exponents_add(trace, x, m, n - 1)
+    times_is_associative(trace, power(trace, x, m), power(trace, x, n - 1), x)
+  }
+}

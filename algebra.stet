@@ -12,6 +12,8 @@ pub spec fn one() -> Number { Number { a: 1, b: 0 } }
 
 pub spec fn plus(x: Number, y: Number) -> Number { Number { a: x.a + y.a, b: x.b + y.b } }
 
+pub spec fn minus(x: Number, y: Number) -> Number { Number { a: x.a - y.a, b: x.b - y.b } }
+
 pub spec fn times(trace: Int, x: Number, y: Number) -> Number {
   Number { a: x.a * y.a - x.b * y.b, b: x.a * y.b + x.b * y.a + trace * x.b * y.b }
 }
@@ -46,6 +48,34 @@ spec fn is_in_cell(trace: Int, x: Number, scale: Int) -> Bool {
   -scale <= 2 * x.a + trace * x.b <= scale
     and -scale <= 2 * x.b + trace * x.a <= scale
     and -scale <= x.a + x.b <= scale
+}
+
+// The lattice point that's nearest to x / scale. A tie goes to the smaller b, and then the smaller
+// a.
+pub spec fn rounded(trace: Int, x: Number, scale: Int) -> Number {
+  if scale <= 0 { return zero() }
+
+  floor = Number { a: x.a.floor_div(scale), b: x.b.floor_div(scale) }
+  plus(floor, nearest_corner(trace, x.a.floor_mod(scale), x.b.floor_mod(scale), scale))
+}
+
+// The same for (a, b) / scale, in the cell from (0, 0) to (1, 1). Each comparison is with a line
+// that's halfway between two corners.
+pub spec fn nearest_corner(trace: Int, a: Int, b: Int, scale: Int) -> Number {
+  (along_a, along_b) = (2 * a + trace * b, 2 * b + trace * a)
+  if along_a <= scale and along_b <= scale and a + b <= scale { return zero() }
+  if along_b <= (1 + trace) * scale and b <= a { return one() }
+  if along_a <= (1 + trace) * scale { Number { a: 0, b: 1 } } else { Number { a: 1, b: 1 } }
+}
+
+pub spec fn quotient_of(trace: Int, x: Number, divisor: Number) -> Number {
+  rounded(trace, times(trace, x, conjugate(trace, divisor)), norm(trace, divisor))
+}
+
+pub spec fn remainder_of(trace: Int, x: Number, divisor: Number) -> Number {
+  opaque
+
+  minus(x, times(trace, quotient_of(trace, x, divisor), divisor))
 }
 
 pub spec fn divides(trace: Int, divisor: Number, x: Number) -> Bool {

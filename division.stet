@@ -33,6 +33,22 @@ pub fn Point.div_rem(self, divisor: Point) -> Division fails DivisionByZero {
     0 <= left < whole and (if @lattice == :square { 2 } else { 3 }) * left <= whole
   }
 
+  claim if succeeds {
+    result.remainder.value() == algebra.remainder_of(trace, @value(), divisor.value())
+  }
+
+  // No other quotient would leave less.
+  claim if succeeds {
+    every other: Number {
+      algebra.norm(trace, result.remainder.value()) <= algebra.norm(
+        trace,
+        algebra.minus(@value(), algebra.times(trace, other, divisor.value())),
+      )
+    }
+  } by {
+    algebra.remainder_is_least(trace, @value(), divisor.value())
+  }
+
   if divisor.is_zero() { fail DivisionByZero {} }
 
   // Multiplying both sides by the divisor's conjugate leaves a whole number to divide by.
@@ -45,7 +61,26 @@ pub fn Point.div_rem(self, divisor: Point) -> Division fails DivisionByZero {
     quotient.value(),
     remainder.value(),
   )
+  proof unfold algebra.remainder_of(trace, @value(), divisor.value())
   Division { quotient, remainder }
+}
+
+// Two points leave the same remainder exactly when they differ by a multiple of the divisor.
+pub proof fn congruent_points_share_a_remainder(x: Point, y: Point, divisor: Point) {
+  require x.lattice == divisor.lattice, y.lattice == divisor.lattice
+
+  spec trace = divisor.lattice.trace
+
+  claim if x.div_rem(divisor) returns for_x and y.div_rem(divisor) returns for_y {
+    (for_x.remainder == for_y.remainder)
+      == algebra.divides(trace, divisor.value(), algebra.minus(x.value(), y.value()))
+  }
+
+  if x.div_rem(divisor) returns for_x and y.div_rem(divisor) returns for_y {
+    algebra.same_remainder(trace, x.value(), y.value(), divisor.value())
+    for_x.remainder.a.equals_by_value(for_y.remainder.a)
+    for_x.remainder.b.equals_by_value(for_y.remainder.b)
+  }
 }
 
 // Returns the lattice point that's nearest to self / scale.
@@ -53,9 +88,12 @@ fn Point.div_nearest(self, scale: Integer) -> Point {
   proved require scale.value() > 0
   claim result.lattice == @lattice
   claim algebra.is_nearest(@lattice.trace, @value(), scale.value(), result.value())
+  claim result.value() == algebra.rounded(@lattice.trace, @value(), scale.value())
 
   a = @a.div_rem_floor(scale) else panic("the scale is positive")
   b = @b.div_rem_floor(scale) else panic("the scale is positive")
+  proof algebra.floor_is_unique(@a.value(), scale.value(), a.quotient.value(), a.remainder.value())
+  proof algebra.floor_is_unique(@b.value(), scale.value(), b.quotient.value(), b.remainder.value())
   (step_a, step_b) = @lattice.nearest_corner(a.remainder, b.remainder, scale)
   Point { lattice: @lattice, a: a.quotient.add_int(step_a), b: b.quotient.add_int(step_b) }
 }
@@ -68,6 +106,9 @@ fn Lattice.nearest_corner(self, x: Integer, y: Integer, scale: Integer) -> (Int,
     a: result.0,
     b: result.1,
   })
+
+  claim Number { a: result.0, b: result.1 }
+    == algebra.nearest_corner(@trace, x.value(), y.value(), scale.value())
 
   // Each gain is in proportion to how much less the squared distance is than from (0, 0).
   gain_a = x.mul_int(2).add(y.mul_int(@trace)).sub(scale)

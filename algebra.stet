@@ -1,6 +1,8 @@
 // The mathematics that the package's claims are written in. None of this is compiled.
 
-part proofs/ring, proofs/rotation, proofs/division, proofs/divisors
+part proofs/ring, proofs/rotation, proofs/division, proofs/divisors, proofs/remainders
+
+import ./integers/theory
 
 // The number a + bw, where w is i on the square lattice and ω on the triangular one. Either way,
 // w² = trace·w - 1, and the trace is 0 for i and -1 for ω.
@@ -13,6 +15,8 @@ pub spec fn one() -> Number { Number { a: 1, b: 0 } }
 pub spec fn plus(x: Number, y: Number) -> Number { Number { a: x.a + y.a, b: x.b + y.b } }
 
 pub spec fn minus(x: Number, y: Number) -> Number { Number { a: x.a - y.a, b: x.b - y.b } }
+
+pub spec fn scaled(k: Int, x: Number) -> Number { Number { a: k * x.a, b: k * x.b } }
 
 pub spec fn times(trace: Int, x: Number, y: Number) -> Number {
   Number { a: x.a * y.a - x.b * y.b, b: x.a * y.b + x.b * y.a + trace * x.b * y.b }
@@ -76,6 +80,13 @@ pub spec fn remainder_of(trace: Int, x: Number, divisor: Number) -> Number {
   opaque
 
   minus(x, times(trace, quotient_of(trace, x, divisor), divisor))
+}
+
+// Whether the list has every number's remainder, nothing else, and no repeats.
+pub spec fn has_each_remainder_once(trace: Int, modulus: Number, listed: [Number]) -> Bool {
+  (every x: Number { listed.has(remainder_of(trace, x, modulus)) })
+    and (every x in listed { remainder_of(trace, x, modulus) == x })
+    and listed.all_distinct(x => x)
 }
 
 pub spec fn divides(trace: Int, divisor: Number, x: Number) -> Bool {

@@ -1,5 +1,5 @@
 // The tests of the public interface are in tests/.
-import ./tests/model { grid, spot }
+import ./tests/model { Pair, grid, spot }
 
 test "the primes are the points that have no smaller divisor" {
   for point in grid(each(Lattice.all), 15) { expect point.is_prime() == spot(point).is_prime() }
@@ -26,4 +26,19 @@ test "an ordinary prime is a rotation of the product of the primes that it break
 
     expect product.standard() == lattice.whole(prime)
   }
+}
+
+// The proof about `remainders` rests on big's gcd, so this compares that with the proved one.
+test "a large modulus's block is as high as its coordinates' gcd, and has its norm for an area" (
+  lattice: Lattice,
+  pair: Pair,
+  scale: Pair,
+) {
+  modulus = pair.on(lattice).mul(lattice.whole(scale.on(lattice).a.magnitude))
+  if modulus.is_zero() { return }
+
+  block = modulus.remainders()
+  expect block.height
+    == lattice.whole(modulus.a.magnitude).gcd(lattice.whole(modulus.b.magnitude)).a
+  expect block.width.mul(block.height) == modulus.norm()
 }

@@ -1,6 +1,7 @@
 // Shorthands for arithmetic on big natural numbers, where a divisor is known not to be zero.
 
 import big { Nat }
+import ./theory
 
 pub fn nat(n: Int) -> Nat {
   require n >= 0
@@ -27,6 +28,9 @@ pub fn exact_sqrt(n: Nat) -> Nat? {
 
 // Returns n / divisor, or none if that isn't a whole number.
 pub fn exact_quotient(n: Nat, divisor: Nat) -> Nat? {
+  claim (result is not none) == theory.divides(divisor.value(), n.value())
+  claim if result is some(quotient) { quotient.value() * divisor.value() == n.value() }
+
   division = try n.div_rem(divisor)
   if division.remainder.is_zero() { division.quotient } else { none }
 }

@@ -14,7 +14,7 @@ test "every point is congruent to just one listed remainder, which is the one th
   lattice = each(Lattice.all)
   for modulus in grid(lattice, 4).filter(point => not point.is_zero()) {
     remainders = modulus.remainders().list()
-    expect remainders.size == spot(modulus).norm()
+    expect remainders.size == spot(modulus).norm() and remainders[0].is_zero()
     for x in grid(lattice, 5) {
       congruent = remainders.filter(listed => spot(modulus).divides(spot(x).minus(spot(listed))))
       expect congruent == [x.div_rem(modulus).remainder]

@@ -1,0 +1,44 @@
+// The facts about ordinary whole numbers that the package's claims and proofs use. None of this is
+// compiled.
+
+// Whether n is a multiple of a positive divisor.
+pub spec fn divides(divisor: Int, n: Int) -> Bool { divisor > 0 and n % divisor == 0 }
+
+// A greatest common divisor of a and b, which equals u·a + v·b.
+pub spec data Bezout { gcd: Int, u: Int, v: Int }
+
+// Euclid's algorithm, for numbers that aren't negative.
+pub spec fn euclid(a: Int, b: Int) -> Bezout {
+  require a >= 0, b >= 0
+  decreases b
+  claim result.gcd == result.u * a + result.v * b
+  claim if a > 0 or b > 0 { divides(result.gcd, a) and divides(result.gcd, b) }
+
+  if b == 0 { return Bezout { gcd: a, u: 1, v: 0 } }
+
+  next = euclid(b, a % b)
+  proof divides_combination(next.gcd, a / b, b, a % b)
+  Bezout { gcd: next.gcd, u: next.v, v: next.u - a / b * next.v }
+}
+
+pub proof fn divides_with(divisor: Int, quotient: Int, n: Int) {
+  require divisor > 0, n == quotient * divisor
+  claim divides(divisor, n) and n / divisor == quotient
+}
+
+pub proof fn divides_combination(divisor: Int, k: Int, m: Int, n: Int) {
+  require divides(divisor, m), divides(divisor, n)
+  claim divides(divisor, k * m + n)
+
+  divides_with(divisor, k * (m / divisor) + n / divisor, k * m + n)
+}
+
+pub proof fn cancel(factor: Int, m: Int, n: Int) {
+  require factor != 0, factor * m == factor * n
+  claim m == n
+}
+
+pub proof fn small_multiple_is_zero(factor: Int, n: Int) {
+  require -factor < factor * n < factor
+  claim n == 0
+}

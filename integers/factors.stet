@@ -1,36 +1,84 @@
 // Factors whole numbers into primes.
 
+part proofs/factors
+
 import big { Nat }
 import ./curves
 import ./naturals { exact_quotient, exact_sqrt, nat }
-import ./primality { is_prime, small_primes }
+import ./primality { is_prime, is_reliable_for, small_primes }
 import ./rho
+import ./theory
 
 pub data PrimePower { prime: Nat, exponent: Size }
+
+pub spec fn PrimePower.value(self) -> Int { big.power(@prime.value(), @exponent) }
+
+pub spec fn product(powers: [PrimePower]) -> Int {
+  last = powers.last() else return 1
+  product(powers[..powers.size - 1]) * last.value()
+}
+
+pub spec fn is_increasing(powers: [PrimePower]) -> Bool {
+  every i in 0..powers.size {
+    every j in 0..i { powers[j].prime.value() < powers[i].prime.value() }
+  }
+}
+
+pub spec fn are_prime(powers: [PrimePower]) -> Bool {
+  every power in powers { theory.is_prime(power.prime.value()) }
+}
 
 // Returns the prime factors of n, smallest first.
 pub fn prime_powers(n: Nat) -> List<PrimePower> {
   require not n.is_zero()
+  claim product(result) == n.value()
+  claim is_increasing(result)
+  claim if is_reliable_for(n.value()) { are_prime(result) }
 
+  proof primality.small_primes_are_prime()
   var powers = List<PrimePower>(), rest = n
   for prime in small_primes {
+    invariant is_partly_factored(n.value(), powers, rest.value()) and are_prime(powers)
+
     if rest.compare(nat(prime * prime)) < 0 { break }
-    if divide_out(edit rest, nat(prime)) is some(power) { powers.push(power) }
+    spec before = rest.value()
+    if divide_out(edit rest, nat(prime)) is some(power) {
+      proof one_more_power(n.value(), powers, before, power, rest.value())
+      powers.push(power)
+    }
   }
 
   while rest != nat(1) {
+    invariant is_partly_factored(n.value(), powers, rest.value())
+    invariant if is_reliable_for(n.value()) { are_prime(powers) }
+
+    spec before = rest.value()
     prime = any_prime_factor(rest)
-    powers.push(divide_out(edit rest, prime) else panic("a factor divides its number"))
+    power = divide_out(edit rest, prime) else panic("a factor divides its number")
+    proof one_more_power(n.value(), powers, before, power, rest.value())
+    powers.push(power)
   }
 
+  spec unsorted = powers
   powers.sort_with((x, y) => x.prime.compare(y.prime) < 0)
+  proof order_keeps_the_product(powers, unsorted)
+  proof permutation_distinct(powers, unsorted, power => power.prime.value())
   powers
 }
 
 // Divides by the prime as often as it can, and returns what it took out, if anything.
 fn divide_out(edit n: Nat, prime: Nat) -> PrimePower? {
+  claim not theory.divides(prime.value(), n.value())
+  claim if result is some(power) {
+    power.prime == prime and power.exponent > 0 and power.value() * n.value() == (old n).value()
+  } else {
+    n.value() == (old n).value()
+  }
+
   var exponent: Size = 0
   while exact_quotient(n, prime) is some(quotient) {
+    invariant big.power(prime.value(), exponent) * n.value() == (old n).value()
+
     n = quotient
     exponent += 1
   }
@@ -40,6 +88,8 @@ fn divide_out(edit n: Nat, prime: Nat) -> PrimePower? {
 
 // Returns a prime factor of a number that's either prime, or odd and above 1.
 fn any_prime_factor(n: Nat) -> Nat {
+  claim is_prime(result) returns _ and is_prime(result)
+
   var factor = n
   while not is_prime(factor) {
     // Squares are common here, as squared distances, and their roots may be too large to search

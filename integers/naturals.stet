@@ -5,6 +5,7 @@ import ./theory
 
 pub fn nat(n: Int) -> Nat {
   require n >= 0
+  claim result.value() == n
 
   Nat.from_u64(u64(n))
 }

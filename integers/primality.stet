@@ -2,11 +2,16 @@
 
 import big { Nat }
 import ./naturals { exact_sqrt, modulo, nat, small_modulo }
+import ./theory
 
 // The primes below this are tried as divisors before anything slower.
 pub const trial_limit = 1000
 
 pub const small_primes: List<Int> = primes_below(trial_limit)
+
+pub proof fn small_primes_are_prime() {
+  claim every prime in small_primes { theory.is_prime(prime) }
+}
 
 // The sieve of Eratosthenes.
 pub fn primes_below(limit: Size) -> List<Int> {
@@ -18,6 +23,15 @@ pub fn primes_below(limit: Size) -> List<Int> {
   }
 
   primes
+}
+
+// Whether no composite divisor of n fools `is_prime`. No number is known for which this is false.
+pub spec fn is_reliable_for(n: Int) -> Bool {
+  every divisor: Nat {
+    if theory.divides(divisor.value(), n) and is_prime(divisor) returns true {
+      theory.is_prime(divisor.value())
+    }
+  }
 }
 
 // The Baillie-PSW test. It accepts every prime. It's known to accept no composite below 2^64, and

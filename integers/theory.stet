@@ -4,6 +4,12 @@
 // Whether n is a multiple of a positive divisor.
 pub spec fn divides(divisor: Int, n: Int) -> Bool { divisor > 0 and n % divisor == 0 }
 
+pub spec fn is_prime(n: Int) -> Bool {
+  opaque
+
+  n >= 2 and every divisor in 2..n { not divides(divisor, n) }
+}
+
 // A greatest common divisor of a and b, which equals u·a + v·b.
 pub spec data Bezout { gcd: Int, u: Int, v: Int }
 
@@ -41,4 +47,10 @@ pub proof fn cancel(factor: Int, m: Int, n: Int) {
 pub proof fn small_multiple_is_zero(factor: Int, n: Int) {
   require -factor < factor * n < factor
   claim n == 0
+}
+
+pub proof fn divides_multiple(divisor: Int, k: Int, n: Int) {
+  claim if divides(divisor, n) { divides(divisor, k * n) } by {
+    divides_combination(divisor, k, n, 0)
+  }
 }

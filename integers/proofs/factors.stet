@@ -1,0 +1,54 @@
+// Taking out one prime at a time finds distinct primes, whose product doesn't depend on their
+// order.
+
+part of factors
+
+// Whether the powers are of distinct primes, and `rest` is what's left of n without any of those.
+spec fn is_partly_factored(n: Int, powers: [PrimePower], rest: Int) -> Bool {
+  opaque
+
+  product(powers) * rest == n
+    and powers.all_distinct(power => power.prime.value())
+    and every power in powers { not theory.divides(power.prime.value(), rest) }
+}
+
+proof fn one_more_power(n: Int, powers: [PrimePower], before: Int, power: PrimePower, rest: Int) {
+  require is_partly_factored(n, powers, before), power.exponent > 0, power.value() * rest == before
+  require not theory.divides(power.prime.value(), rest), n > 0
+  claim is_partly_factored(n, powers + [power], rest) and theory.divides(power.prime.value(), n)
+
+  prime = power.prime.value()
+  unfold is_partly_factored(n, powers, before)
+  theory.divides_with(prime, big.power(prime, power.exponent - 1) * rest, before)
+  theory.divides_multiple(prime, product(powers), before)
+  prove product(powers + [power]) * rest == n
+  prove every earlier in powers { not theory.divides(earlier.prime.value(), rest) } by {
+    theory.divides_multiple(earlier.prime.value(), power.value(), rest)
+  }
+}
+
+proof fn product_without(powers: [PrimePower], at: Int) {
+  require 0 <= at < powers.size
+  claim product(powers) == product(powers.without(at)) * powers[at].value()
+
+  if at < powers.size - 1 {
+    front = powers[..powers.size - 1]
+    product_without(front, at)
+    prove powers.without(at) == front.without(at) + [powers[powers.size - 1]]
+  }
+}
+
+proof fn order_keeps_the_product(powers: [PrimePower], others: [PrimePower]) {
+  require is_permutation(powers, others)
+  decreases powers.size
+  claim product(powers) == product(others)
+
+  permutation_size(powers, others)
+  if powers.last() is some(last) {
+    prove others.has(last)
+    if others.find(last) is some(at) {
+      product_without(others, at)
+      order_keeps_the_product(powers[..powers.size - 1], others.without(at))
+    }
+  }
+}

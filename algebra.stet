@@ -1,6 +1,11 @@
 // The mathematics that the package's claims are written in. None of this is compiled.
 
-part proofs/ring, proofs/rotation, proofs/division, proofs/divisors, proofs/remainders
+part proofs/ring
+part proofs/rotation
+part proofs/division
+part proofs/divisors
+part proofs/remainders
+part proofs/primes
 
 import ./integers/theory
 
@@ -11,6 +16,8 @@ pub spec data Number { a: Int, b: Int }
 pub spec fn zero() -> Number { Number { a: 0, b: 0 } }
 
 pub spec fn one() -> Number { Number { a: 1, b: 0 } }
+
+pub spec fn whole(n: Int) -> Number { Number { a: n, b: 0 } }
 
 pub spec fn plus(x: Number, y: Number) -> Number { Number { a: x.a + y.a, b: x.b + y.b } }
 
@@ -24,6 +31,9 @@ pub spec fn times(trace: Int, x: Number, y: Number) -> Number {
 
 // The squared distance from the origin.
 pub spec fn norm(trace: Int, x: Number) -> Int { x.a * x.a + trace * x.a * x.b + x.b * x.b }
+
+// The cross product, which is positive if the shorter turn from x to y is counterclockwise.
+pub spec fn cross(x: Number, y: Number) -> Int { x.a * y.b - x.b * y.a }
 
 // The mirror image in the real axis.
 pub spec fn conjugate(trace: Int, x: Number) -> Number { Number { a: x.a + trace * x.b, b: -x.b } }
@@ -97,4 +107,14 @@ pub spec fn power(trace: Int, x: Number, exponent: Int) -> Number {
   decreases exponent
 
   if exponent <= 0 { one() } else { times(trace, power(trace, x, exponent - 1), x) }
+}
+
+// Whether an ordinary prime is one of those that stay prime on the lattice.
+pub spec fn is_inert(trace: Int, prime: Int) -> Bool {
+  if trace == 0 { prime != 2 and prime % 4 != 1 } else { prime != 3 and prime % 6 != 1 }
+}
+
+// Whether x and y have the norm n, and are mirror images up to a rotation.
+pub spec fn is_split(trace: Int, n: Int, x: Number, y: Number) -> Bool {
+  norm(trace, x) == n and norm(trace, y) == n and is_rotation(trace, conjugate(trace, x), y)
 }

@@ -8,6 +8,19 @@ type Splitting =
   | ramified(Point)      // It's a rotation of this prime's square.
   | split(Point, Point)  // It's a rotation of the product of these two, which are mirror images.
 
+spec fn Splitting.is_of(self, lattice: Lattice, n: Int) -> Bool {
+  match self {
+    :inert(prime) => prime.is_standard_on(lattice)
+      and prime.value() == algebra.whole(n)
+      and algebra.is_inert(lattice.trace, n)
+    :ramified(prime) => prime.is_standard_on(lattice)
+      and algebra.is_split(lattice.trace, n, prime.value(), prime.value())
+    :split(first, second) => first.is_standard_on(lattice)
+      and second.is_standard_on(lattice)
+      and algebra.is_split(lattice.trace, n, first.value(), second.value())
+  }
+}
+
 // Whether the point is neither zero nor a unit, and isn't a product of two smaller points. This is
 // fast even where factoring is slow.
 pub fn Point.is_prime(self) -> Bool {
@@ -28,19 +41,35 @@ fn Lattice.ramified_prime(self) -> Nat {
 }
 
 fn Lattice.is_inert(self, prime: Nat) -> Bool {
+  claim result == algebra.is_inert(@trace, prime.value())
+
+  proof prime.equals_by_value(@ramified_prime())
   prime != @ramified_prime() and small_modulo(prime, @unit_count()) != 1
 }
 
 // Returns a whole number as a point on the real axis.
 fn Lattice.whole(self, n: Nat) -> Point {
+  claim result.lattice == self and result.value() == algebra.whole(n.value())
+
   Point { lattice: self, a: n.to_integer(), b: Integer.from_int(0) }
 }
 
 fn Lattice.splitting(self, prime: Nat) -> Splitting {
+  claim result.is_of(self, prime.value())
+
   if @is_inert(prime) { return :inert(@whole(prime)) }
 
   turn = @point(1, 0).rotate()
-  if prime == @ramified_prime() { return :ramified(turn.add(@point(1, 0))) }
+  if prime == @ramified_prime() {
+    factor = turn.add(@point(1, 0))
+    proof algebra.rotates_by(
+      @trace,
+      algebra.conjugate(@trace, factor.value()),
+      turn.value(),
+      factor.value(),
+    )
+    return :ramified(factor)
+  }
 
   // Modulo one of the prime's two factors, `turn` equals a whole number of the same order, 4 or 6.
   // That factor then divides their difference. A third or more of the bases give such a number.
@@ -51,7 +80,9 @@ fn Lattice.splitting(self, prime: Nat) -> Splitting {
     difference = @whole(root).sub(turn)
     if modulo(difference.norm().magnitude, prime).is_zero() {
       factor = difference.gcd(@whole(prime))
-      return :split(factor, factor.conjugate().standard())
+      mirrored = factor.conjugate().standard()
+      proof algebra.gcd_has_norm(@trace, prime.value(), difference.value(), factor.value())
+      return :split(factor, mirrored)
     }
 
     base += 1

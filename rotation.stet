@@ -38,6 +38,7 @@ pub fn Point.standard(self) -> Point {
   claim result.lattice == @lattice
   claim algebra.is_standard(@lattice.trace, result.value())
   claim algebra.is_rotation(@lattice.trace, @value(), result.value())
+  claim algebra.norm(@lattice.trace, result.value()) == algebra.norm(@lattice.trace, @value())
   claim terminates
   claim never panics
 
@@ -51,7 +52,12 @@ pub fn Point.standard(self) -> Point {
     point = point.rotate()
   }
 
+  proof algebra.rotation_keeps_norm(@lattice.trace, @value(), point.value())
   point
+}
+
+pub spec fn Point.is_standard_on(self, lattice: Lattice) -> Bool {
+  @lattice == lattice and algebra.is_standard(lattice.trace, @value())
 }
 
 fn Point.is_standard(self) -> Bool {

@@ -11,6 +11,8 @@ pub fn nat(n: Int) -> Nat {
 }
 
 pub fn modulo(n: Nat, divisor: Nat) -> Nat {
+  claim divisor.value() > 0 and result.value() == n.value() % divisor.value()
+
   division = n.div_rem(divisor) else panic("the divisor isn't zero")
   division.remainder
 }

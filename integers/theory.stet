@@ -54,3 +54,8 @@ pub proof fn divides_multiple(divisor: Int, k: Int, n: Int) {
     divides_combination(divisor, k, n, 0)
   }
 }
+
+pub proof fn mutual_divisors_are_equal(m: Int, n: Int, k: Int) {
+  require divides(m, n), n >= 0, m == k * n
+  claim m == n
+}

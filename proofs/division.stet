@@ -52,6 +52,8 @@ proof fn rounded_is_nearest(trace: Int, x: Number, scale: Int) {
 pub proof fn remainder_is_smaller(trace: Int, x: Number, divisor: Number) {
   require trace == 0 or trace == -1, divisor != zero()
   claim 0 <= norm(trace, remainder_of(trace, x, divisor)) < norm(trace, divisor)
+  claim plus(times(trace, quotient_of(trace, x, divisor), divisor), remainder_of(trace, x, divisor))
+    == x
 
   unfold remainder_of(trace, x, divisor)
   only_zero_has_no_size(trace, divisor)

@@ -13,7 +13,7 @@ pub spec fn turns_to_standard(trace: Int, x: Number) -> Int {
   if is_standard(trace, turned(trace, turned(trace, twice))) { 4 } else { 5 }
 }
 
-proof fn rotates_by(trace: Int, x: Number, unit: Number, y: Number) {
+pub proof fn rotates_by(trace: Int, x: Number, unit: Number, y: Number) {
   require norm(trace, unit) == 1, times(trace, x, unit) == y
   claim is_rotation(trace, x, y)
 }

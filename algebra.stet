@@ -7,6 +7,7 @@ part proofs/divisors
 part proofs/remainders
 part proofs/primes
 
+import big
 import ./integers/theory
 
 // The number a + bw, where w is i on the square lattice and ω on the triangular one. Either way,
@@ -51,6 +52,16 @@ pub spec fn is_standard(trace: Int, x: Number) -> Bool {
 
 // The number after the lattice's smallest turn, which multiplies it by i or by 1 + ω.
 pub spec fn turned(trace: Int, x: Number) -> Number { times(trace, x, Number { a: -trace, b: 1 }) }
+
+pub spec fn unit_count(trace: Int) -> Int {
+  if trace == 0 { 4 } else { 6 }
+}
+
+pub spec fn turned_by(trace: Int, x: Number, count: Int) -> Number {
+  claim if trace == 0 or trace == -1 { norm(trace, result) == norm(trace, x) }
+
+  if count <= 0 { x } else { turned(trace, turned_by(trace, x, count - 1)) }
+}
 
 // Whether x / scale is at least as near to `point` as to any of that point's neighbors.
 pub spec fn is_nearest(trace: Int, x: Number, scale: Int, point: Number) -> Bool {

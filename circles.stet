@@ -2,14 +2,26 @@
 
 part of plane
 
+// Whether all the points are on the lattice, and have the norm n.
+pub spec fn Lattice.are_at(self, n: Int, points: [Point]) -> Bool {
+  every point in points { point.lattice == self and point.norm_value() == n }
+}
+
+// Whether a² + b² is one of the ways to write n that `two_squares` lists.
+pub spec fn is_way(n: Int, a: Int, b: Int) -> Bool { a * a + b * b == n and 0 <= a <= b }
+
 // Returns every point whose squared distance from the origin (its norm) is the given one,
 // counterclockwise from the positive real axis. A negative number has none.
 pub fn Lattice.points_at(self, squared_distance: Int) -> List<Point> {
+  claim @are_at(squared_distance, result)
+
   @points_at_big(Integer.from_int(squared_distance))
 }
 
 // The same as `points_at`, for a number of any size. It factors that number.
 pub fn Lattice.points_at_big(self, squared_distance: Integer) -> List<Point> {
+  claim @are_at(squared_distance.value(), result)
+
   if squared_distance.is_zero() { return [@point(0, 0)] }
 
   sector = @standard_points_at(squared_distance)
@@ -19,6 +31,8 @@ pub fn Lattice.points_at_big(self, squared_distance: Integer) -> List<Point> {
 // Returns every (a, b) for which a² + b² = n and 0 <= a <= b, smallest a first. For each order and
 // sign as well, use `Lattice.square.points_at`.
 pub fn two_squares(n: Int) -> List<(Int, Int)> {
+  claim every way in result { is_way(n, way.0, way.1) }
+
   two_squares_big(Integer.from_int(n)).map(((a, b)) => {
     (a.to_int() else panic("a is at most n"), b.to_int() else panic("b is at most n"))
   })
@@ -26,6 +40,8 @@ pub fn two_squares(n: Int) -> List<(Int, Int)> {
 
 // The same as `two_squares`, for a number of any size. It factors that number.
 pub fn two_squares_big(n: Integer) -> List<(Integer, Integer)> {
+  claim every way in result { is_way(n.value(), way.0.value(), way.1.value()) }
+
   if n.is_zero() { return [(n, n)] }
 
   Lattice.square.standard_points_at(n)
@@ -36,18 +52,23 @@ pub fn two_squares_big(n: Integer) -> List<(Integer, Integer)> {
 // Returns the standard points whose norm is n, in order of angle.
 fn Lattice.standard_points_at(self, n: Integer) -> List<Point> {
   require not n.is_zero()
+  claim @are_at(n.value(), result) and every point in result { point.is_standard_on(self) }
 
   if n.negative { return [] }
 
   // Points factor uniquely, so each one is a product of one choice for each prime power in n.
-  choices =
-    prime_powers(n.magnitude).map(power => @splitting(power.prime).with_norm(power.exponent))
+  powers = prime_powers(n.magnitude)
+  choices = powers.map(power => @with_norm(power))
 
   // The products multiply quickly, so this looks for a dead end before it makes any.
   if choices.any(options => options.is_empty()) { return [] }
 
   var points: List<Point> = [@point(1, 0)]
-  for options in choices {
+  for at, options in choices {
+    invariant @are_at(whole_factors.product(powers[..at]), points)
+    invariant every point in points { point.is_standard_on(self) }
+
+    prove @are_at(powers[at].value(), options)
     points = points.flat_map(point => options.map(option => point.mul(option).standard()))
   }
 
@@ -56,12 +77,20 @@ fn Lattice.standard_points_at(self, n: Integer) -> List<Point> {
   points
 }
 
-// Returns the points, up to rotation, whose norm is the ordinary prime to this power.
-fn Splitting.with_norm(self, exponent: Size) -> List<Point> {
-  match self {
-    :inert(prime) => if exponent % 2 == 0 { [prime.pow(exponent / 2)] } else { [] }
+// Returns the points, up to rotation, whose norm is this power of an ordinary prime.
+fn Lattice.with_norm(self, power: PrimePower) -> List<Point> {
+  claim @are_at(power.value(), result)
+
+  exponent = power.exponent
+  match @splitting(power.prime) {
+    :inert(prime) => {
+      proof theory.power_of_square(power.prime.value(), exponent / 2)
+      if exponent % 2 == 0 { [prime.pow(exponent / 2)] } else { [] }
+    }
     :ramified(prime) => [prime.pow(exponent)]
-    :split(first, second) =>
+    :split(first, second) => {
+      proof theory.power_splits(power.prime.value(), exponent)
       List.filled_by(exponent + 1, count => first.pow(count).mul(second.pow(exponent - count)))
+    }
   }
 }

@@ -78,8 +78,7 @@ pub proof fn congruent_points_share_a_remainder(x: Point, y: Point, divisor: Poi
 
   if x.div_rem(divisor) returns for_x and y.div_rem(divisor) returns for_y {
     algebra.same_remainder(trace, x.value(), y.value(), divisor.value())
-    for_x.remainder.a.equals_by_value(for_y.remainder.a)
-    for_x.remainder.b.equals_by_value(for_y.remainder.b)
+    for_x.remainder.equals_by_value(for_y.remainder)
   }
 }
 

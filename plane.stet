@@ -8,9 +8,10 @@ part rotation, division, divisors, remainders, primes, factoring, circles
 
 import big { Integer, Nat }
 import ./algebra
-import ./integers/factors { prime_powers }
+import ./integers/factors as whole_factors { PrimePower, prime_powers }
 import ./integers/naturals { exact_quotient, modulo, nat, small_modulo }
 import ./integers/primality
+import ./integers/theory
 
 // A point as claims see it, with exact coordinates. Code never holds one.
 pub type Number = algebra.Number
@@ -26,6 +27,15 @@ pub table Lattice | symbol: Str | trace: Int {
 pub data Point { lattice: Lattice, a: Integer, b: Integer }
 
 pub spec fn Point.value(self) -> Number { Number { a: @a.value(), b: @b.value() } }
+
+pub spec fn Point.norm_value(self) -> Int { algebra.norm(@lattice.trace, @value()) }
+
+pub proof fn Point.equals_by_value(self, other: Point) {
+  claim (self == other) == (@lattice == other.lattice and @value() == other.value())
+
+  @a.equals_by_value(other.a)
+  @b.equals_by_value(other.b)
+}
 
 // Returns a + bi.
 pub fn gaussian(a: Int, b: Int) -> Point { Lattice.square.point(a, b) }
@@ -75,7 +85,9 @@ pub fn Point.mul(self, other: Point) -> Point {
   require other.lattice == @lattice
   claim result.lattice == @lattice
   claim result.value() == algebra.times(@lattice.trace, @value(), other.value())
+  claim result.norm_value() == @norm_value() * other.norm_value()
 
+  proof algebra.norms_multiply(@lattice.trace, @value(), other.value())
   w_squared_count = @b.mul(other.b)
   Point {
     lattice: @lattice,
@@ -89,8 +101,10 @@ pub fn Point.pow(self, exponent: Size) -> Point {
   spec trace = @lattice.trace
 
   claim result.lattice == @lattice and result.value() == algebra.power(trace, @value(), exponent)
+  claim result.norm_value() == big.power(@norm_value(), exponent)
   claim terminates
 
+  proof algebra.norm_of_power(trace, @value(), exponent)
   var power = @lattice.point(1, 0)
   for bit in reverse 0..exponent.bit_width() {
     invariant power.lattice == @lattice

@@ -3,7 +3,16 @@
 part of plane
 
 // Returns the points at distance 1, counterclockwise from 1. There are four or six.
-pub fn Lattice.units(self) -> List<Point> { @point(1, 0).rotations() }
+pub fn Lattice.units(self) -> List<Point> {
+  claim result.size == algebra.unit_count(@trace)
+  claim every count, unit in result {
+    unit.lattice == self and unit.value() == algebra.turned_by(@trace, algebra.one(), count)
+  }
+
+  claim @are_at(1, result)
+
+  @point(1, 0).rotations()
+}
 
 // Whether the point is at distance 1, so that multiplying by it only rotates.
 pub fn Point.is_unit(self) -> Bool {
@@ -23,13 +32,34 @@ pub fn Point.rotate(self) -> Point {
 
 // Returns the point's distinct rotations (its associates), counterclockwise from the point itself.
 pub fn Point.rotations(self) -> List<Point> {
+  spec trace = @lattice.trace
+  spec size = if @value() == algebra.zero() { 1 } else { algebra.unit_count(trace) }
+
+  claim result.size == size and @has_turns(result)
+
   var rotations: List<Point> = [self], next = @rotate()
+  proof next.equals_by_value(self)
   while next != self {
+    invariant 1 <= rotations.size <= size and @has_turns(rotations)
+    invariant next.lattice == @lattice
+      and next.value() == algebra.turned_by(trace, @value(), rotations.size)
+    invariant (next == self) == (rotations.size == size)
+
     rotations.push(next)
     next = next.rotate()
+    proof algebra.turns_come_full_circle(trace, @value(), rotations.size)
+    proof next.equals_by_value(self)
   }
 
   rotations
+}
+
+// Whether the list starts with this point, and each item is one more turn on.
+pub spec fn Point.has_turns(self, points: [Point]) -> Bool {
+  every count, point in points {
+    point.lattice == @lattice
+      and point.value() == algebra.turned_by(@lattice.trace, @value(), count)
+  }
 }
 
 // Returns the one rotation of the point whose angle is at least 0° and less than 90° (square) or
@@ -38,7 +68,7 @@ pub fn Point.standard(self) -> Point {
   claim result.lattice == @lattice
   claim algebra.is_standard(@lattice.trace, result.value())
   claim algebra.is_rotation(@lattice.trace, @value(), result.value())
-  claim algebra.norm(@lattice.trace, result.value()) == algebra.norm(@lattice.trace, @value())
+  claim result.norm_value() == @norm_value()
   claim terminates
   claim never panics
 
@@ -78,7 +108,6 @@ pub proof fn rotations_share_a_standard(x: Point, y: Point) {
 
   if x.standard() returns for_x and y.standard() returns for_y {
     algebra.standard_is_unique(x.lattice.trace, x.value(), y.value(), for_x.value(), for_y.value())
-    for_x.a.equals_by_value(for_y.a)
-    for_x.b.equals_by_value(for_y.b)
+    for_x.equals_by_value(for_y)
   }
 }

@@ -1,6 +1,8 @@
 // The facts about ordinary whole numbers that the package's claims and proofs use. None of this is
 // compiled.
 
+import big { power }
+
 // Whether n is a multiple of a positive divisor.
 pub spec fn divides(divisor: Int, n: Int) -> Bool { divisor > 0 and n % divisor == 0 }
 
@@ -58,4 +60,19 @@ pub proof fn divides_multiple(divisor: Int, k: Int, n: Int) {
 pub proof fn mutual_divisors_are_equal(m: Int, n: Int, k: Int) {
   require divides(m, n), n >= 0, m == k * n
   claim m == n
+}
+
+pub proof fn power_of_square(n: Int, exponent: Int) {
+  require exponent >= 0
+  claim power(n * n, exponent) == power(n, 2 * exponent)
+
+  if exponent > 0 { power_of_square(n, exponent - 1) }
+}
+
+pub proof fn power_splits(n: Int, exponent: Int) {
+  claim every count in 0..=exponent {
+    power(n, count) * power(n, exponent - count) == power(n, exponent)
+  } by {
+    big.exponents_add(n, count, exponent - count)
+  }
 }

@@ -13,6 +13,15 @@ pub spec fn turns_to_standard(trace: Int, x: Number) -> Int {
   if is_standard(trace, turned(trace, turned(trace, twice))) { 4 } else { 5 }
 }
 
+// A point that isn't zero first comes back after a whole circle.
+pub proof fn turns_come_full_circle(trace: Int, x: Number, count: Int) {
+  require trace == 0 or trace == -1, 1 <= count <= unit_count(trace)
+  claim (turned_by(trace, x, count) == x) == (x == zero() or count == unit_count(trace)) by {
+    unfold turned_by(trace, x, count) 7
+    cases count
+  }
+}
+
 pub proof fn rotates_by(trace: Int, x: Number, unit: Number, y: Number) {
   require norm(trace, unit) == 1, times(trace, x, unit) == y
   claim is_rotation(trace, x, y)

@@ -5,7 +5,7 @@ part proofs/rotation
 part proofs/division
 part proofs/divisors
 part proofs/remainders
-part proofs/primes
+part proofs/primes, proofs/angles
 
 import big
 import ./integers/theory
@@ -35,6 +35,15 @@ pub spec fn norm(trace: Int, x: Number) -> Int { x.a * x.a + trace * x.a * x.b +
 
 // The cross product, which is positive if the shorter turn from x to y is counterclockwise.
 pub spec fn cross(x: Number, y: Number) -> Int { x.a * y.b - x.b * y.a }
+
+// Whether x's angle is less than y's, counting from 0° up to 360°.
+pub spec fn has_smaller_angle(x: Number, y: Number) -> Bool {
+  opaque
+
+  if is_below_180(x) == is_below_180(y) { cross(x, y) > 0 } else { is_below_180(x) }
+}
+
+spec fn is_below_180(x: Number) -> Bool { x.b > 0 or (x.b == 0 and x.a > 0) }
 
 // The mirror image in the real axis.
 pub spec fn conjugate(trace: Int, x: Number) -> Number { Number { a: x.a + trace * x.b, b: -x.b } }

@@ -7,31 +7,52 @@ pub spec fn Lattice.are_at(self, n: Int, points: [Point]) -> Bool {
   every point in points { point.lattice == self and point.norm_value() == n }
 }
 
+// Whether each point has a larger angle than all those before it, so that none is repeated.
+pub spec fn are_counterclockwise(points: [Point]) -> Bool {
+  every i in 0..points.size {
+    every j in 0..i {
+      algebra.has_smaller_angle(points[j].value(), points[i].value())
+    }
+  }
+}
+
 // Whether a² + b² is one of the ways to write n that `two_squares` lists.
 pub spec fn is_way(n: Int, a: Int, b: Int) -> Bool { a * a + b * b == n and 0 <= a <= b }
 
 // Returns every point whose squared distance from the origin (its norm) is the given one,
 // counterclockwise from the positive real axis. A negative number has none.
 pub fn Lattice.points_at(self, squared_distance: Int) -> List<Point> {
-  claim @are_at(squared_distance, result)
+  claim @are_at(squared_distance, result) and are_counterclockwise(result)
 
   @points_at_big(Integer.from_int(squared_distance))
 }
 
 // The same as `points_at`, for a number of any size. It factors that number.
 pub fn Lattice.points_at_big(self, squared_distance: Integer) -> List<Point> {
-  claim @are_at(squared_distance.value(), result)
+  claim @are_at(squared_distance.value(), result) and are_counterclockwise(result)
 
   if squared_distance.is_zero() { return [@point(0, 0)] }
 
   sector = @standard_points_at(squared_distance)
-  @units().flat_map(unit => sector.map(point => point.mul(unit)))
+  var circle = List<Point>()
+  for turns, unit in @units() {
+    invariant @are_at(squared_distance.value(), circle) and @is_in_order_up_to(turns, circle)
+
+    arc = sector.map(point => point.mul(unit))
+    proof @next_arc_is_in_order(squared_distance.value(), sector, turns, circle, arc)
+    circle.append(arc)
+  }
+
+  circle
 }
 
 // Returns every (a, b) for which a² + b² = n and 0 <= a <= b, smallest a first. For each order and
 // sign as well, use `Lattice.square.points_at`.
 pub fn two_squares(n: Int) -> List<(Int, Int)> {
   claim every way in result { is_way(n, way.0, way.1) }
+  claim every i in 0..result.size {
+    every j in 0..i { result[j].0 < result[i].0 }
+  }
 
   two_squares_big(Integer.from_int(n)).map(((a, b)) => {
     (a.to_int() else panic("a is at most n"), b.to_int() else panic("b is at most n"))
@@ -41,6 +62,9 @@ pub fn two_squares(n: Int) -> List<(Int, Int)> {
 // The same as `two_squares`, for a number of any size. It factors that number.
 pub fn two_squares_big(n: Integer) -> List<(Integer, Integer)> {
   claim every way in result { is_way(n.value(), way.0.value(), way.1.value()) }
+  claim every i in 0..result.size {
+    every j in 0..i { result[j].0.value() < result[i].0.value() }
+  }
 
   if n.is_zero() { return [(n, n)] }
 
@@ -52,7 +76,7 @@ pub fn two_squares_big(n: Integer) -> List<(Integer, Integer)> {
 // Returns the standard points whose norm is n, in order of angle.
 fn Lattice.standard_points_at(self, n: Integer) -> List<Point> {
   require not n.is_zero()
-  claim @are_at(n.value(), result) and every point in result { point.is_standard_on(self) }
+  claim @is_sector(n.value(), result)
 
   if n.negative { return [] }
 
@@ -73,8 +97,23 @@ fn Lattice.standard_points_at(self, n: Integer) -> List<Point> {
   }
 
   // On one circle, within the standard sector, b grows with the angle.
-  points.sort_with((x, y) => x.b.compare(y.b) < 0)
+  proof @b_tells_points_apart(n.value(), points)
+  sort_by_b(edit points)
   points
+}
+
+fn sort_by_b(edit points: List<Point>) {
+  proved require differ_in_b(points)
+  claim every point in points { (old points).has(point) }
+  claim every point in old points { points.has(point) }
+  claim every i in 0..points.size {
+    every j in 0..i { points[j].b.value() < points[i].b.value() }
+  }
+
+  points.sort_with((x, y) => x.b.compare(y.b) < 0)
+
+  // There could only be repeats if a composite number had fooled the prime test.
+  points.dedup()
 }
 
 // Returns the points, up to rotation, whose norm is this power of an ordinary prime.

@@ -4,7 +4,7 @@
 
 pub module
 
-part rotation, division, divisors, remainders, primes, factoring, circles
+part rotation, division, divisors, remainders, primes, factoring, circles, proofs/circles
 
 import big { Integer, Nat }
 import ./algebra

@@ -5,7 +5,7 @@ part proofs/rotation
 part proofs/division
 part proofs/divisors
 part proofs/remainders
-part proofs/primes, proofs/angles
+part proofs/primes, proofs/prime_powers, proofs/angles
 
 import big
 import ./integers/theory

@@ -119,17 +119,19 @@ fn sort_by_b(edit points: List<Point>) {
 // Returns the points, up to rotation, whose norm is this power of an ordinary prime.
 fn Lattice.with_norm(self, power: PrimePower) -> List<Point> {
   claim @are_at(power.value(), result)
+  claim if theory.is_prime(power.prime.value()) { @are_all_options(power, result) }
 
+  splitting = @splitting(power.prime)
   exponent = power.exponent
-  match @splitting(power.prime) {
-    :inert(prime) => {
-      proof theory.power_of_square(power.prime.value(), exponent / 2)
-      if exponent % 2 == 0 { [prime.pow(exponent / 2)] } else { [] }
-    }
+  proof theory.power_of_square(power.prime.value(), exponent / 2)
+  proof theory.power_splits(power.prime.value(), exponent)
+  options: List<Point> = match splitting {
+    :inert(prime) => if exponent % 2 == 0 { [prime.pow(exponent / 2)] } else { [] }
     :ramified(prime) => [prime.pow(exponent)]
-    :split(first, second) => {
-      proof theory.power_splits(power.prime.value(), exponent)
+    :split(first, second) =>
       List.filled_by(exponent + 1, count => first.pow(count).mul(second.pow(exponent - count)))
-    }
   }
+
+  proof @powers_are_all_options(power, splitting, options)
+  options
 }

@@ -9,7 +9,14 @@ pub spec fn divides(divisor: Int, n: Int) -> Bool { divisor > 0 and n % divisor 
 pub spec fn is_prime(n: Int) -> Bool {
   opaque
 
+  claim if result { n >= 2 }
+
   n >= 2 and every divisor in 2..n { not divides(divisor, n) }
+}
+
+// Whether the prime divides n just this many times.
+pub spec fn has_exponent(n: Int, prime: Int, exponent: Int) -> Bool {
+  divides(power(prime, exponent), n) and not divides(prime, n / power(prime, exponent))
 }
 
 // A greatest common divisor of a and b, which equals u·a + v·b.
@@ -74,5 +81,46 @@ pub proof fn power_splits(n: Int, exponent: Int) {
     power(n, count) * power(n, exponent - count) == power(n, exponent)
   } by {
     big.exponents_add(n, count, exponent - count)
+  }
+}
+
+pub proof fn prime_has_no_factors(prime: Int, m: Int, n: Int) {
+  require is_prime(prime), m * n == prime, m >= 0
+  claim m == 1 or n == 1
+
+  unfold is_prime(prime)
+  divides_with(m, n, prime)
+}
+
+// Euclid's lemma.
+pub proof fn prime_divides_a_factor(prime: Int, m: Int, n: Int) {
+  require is_prime(prime), m >= 0
+  claim if divides(prime, m * n) { divides(prime, m) or divides(prime, n) } by {
+    Bezout { gcd, u, v } = euclid(m, prime)
+    prime_has_no_factors(prime, gcd, prime / gcd)
+    divides_with(prime, v * n, v * n * prime)
+    divides_combination(prime, u, m * n, v * n * prime)
+    prove u * (m * n) + v * n * prime == gcd * n
+  }
+}
+
+pub proof fn factors_of_square(prime: Int, m: Int, n: Int) {
+  require is_prime(prime), m * n == prime * prime, m >= 0, divides(prime, n)
+  claim m == 1 or n == prime
+
+  cancel(prime, m * (n / prime), prime)
+  prime_has_no_factors(prime, m, n / prime)
+}
+
+pub proof fn squares_leave_zero_or_one(n: Int) {
+  claim n * n % 4 <= 1 by {
+    half = n.floor_div(2)
+    prove n * n == 4 * half * half or n * n == 4 * (half * half + half) + 1
+  }
+
+  claim n * n % 3 <= 1 by {
+    third = (n + 1).floor_div(3)
+    left = n - 3 * third
+    prove n * n == 3 * third * (n + left) + left.abs()
   }
 }

@@ -77,3 +77,64 @@ proof fn Lattice.b_tells_points_apart(self, n: Int, points: [Point]) {
     x.equals_by_value(y)
   }
 }
+
+spec fn Lattice.has_divisor(self, points: [Point], x: Number) -> Bool {
+  any point in points { algebra.divides(@trace, point.value(), x) }
+}
+
+// Whether every number with just this power of the prime in its norm is a multiple of an option.
+spec fn Lattice.are_all_options(self, power: PrimePower, options: [Point]) -> Bool {
+  opaque
+
+  every x: Number {
+    if theory.has_exponent(algebra.norm(@trace, x), power.prime.value(), power.exponent) {
+      @has_divisor(options, x)
+    }
+  }
+}
+
+proof fn Lattice.powers_are_all_options(
+  self,
+  power: PrimePower,
+  splitting: Splitting,
+  options: [Point],
+) {
+  spec prime = power.prime.value()
+  spec exponent = power.exponent
+
+  require splitting.is_of(self, prime)
+  require match splitting {
+    :inert(only) => exponent % 2 == 1
+      or (options.size == 1
+        and options[0].value() == algebra.power(@trace, only.value(), exponent / 2))
+    :ramified(root) =>
+      options.size == 1 and options[0].value() == algebra.power(@trace, root.value(), exponent)
+    :split(first, second) => options.size == exponent + 1 and every count, option in options {
+      option.value()
+        == algebra.mixed_power(@trace, first.value(), count, second.value(), exponent - count)
+    }
+  }
+
+  claim if theory.is_prime(prime) { @are_all_options(power, options) }
+
+  prove every x: Number {
+    if theory.is_prime(prime) and theory.has_exponent(algebra.norm(@trace, x), prime, exponent) {
+      @has_divisor(options, x)
+    }
+  } by {
+    others = algebra.norm(@trace, x) / power.value()
+    prove algebra.norm(@trace, x) == others * power.value()
+    if splitting is :split(first, second) {
+      count =
+        algebra.count_of_first(@trace, prime, exponent, first.value(), second.value(), x, others)
+      prove algebra.divides(@trace, options[count].value(), x)
+    } else if splitting is :ramified(root) {
+      count = algebra.count_of_first(@trace, prime, exponent, root.value(), root.value(), x, others)
+      algebra.exponents_add(@trace, root.value(), count, exponent - count)
+      prove algebra.divides(@trace, options[0].value(), x)
+    } else {
+      algebra.inert_power_divides(@trace, prime, exponent, x, others)
+      prove algebra.divides(@trace, options[0].value(), x)
+    }
+  }
+}

@@ -27,7 +27,7 @@ spec fn euclid(trace: Int, x: Number, y: Number) -> Bezout {
 }
 
 // x / d, where d divides x.
-spec fn cofactor(trace: Int, d: Number, x: Number) -> Number {
+pub spec fn cofactor(trace: Int, d: Number, x: Number) -> Number {
   opaque
 
   require trace == 0 or trace == -1, divides(trace, d, x)

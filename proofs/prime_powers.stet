@@ -1,0 +1,177 @@
+// Each power of an ordinary prime in a number's norm comes from a divisor of the number, which is a
+// product of that prime's parts.
+
+part of algebra
+
+proof fn one_part_divides(trace: Int, prime: Int, first: Number, second: Number, x: Number) {
+  require trace == 0 or trace == -1, theory.is_prime(prime), is_split(trace, prime, first, second)
+  require theory.divides(prime, norm(trace, x))
+  claim divides(trace, first, x) or divides(trace, second, x)
+
+  Bezout { gcd, u, v } = euclid(trace, x, first)
+  rest = cofactor(trace, gcd, first)
+  theory.prime_has_no_factors(prime, norm(trace, rest), norm(trace, gcd))
+  if norm(trace, rest) == 1 {
+    rotates_by(trace, gcd, rest, first)
+    rotation_divides(trace, gcd, first, x)
+  } else {
+    // `first` has nothing in common with x, but divides its norm, so it divides its mirror image.
+    mirror_image_divides(trace, first, x, norm(trace, x) / prime, u, v, gcd)
+    rotation_divides(trace, conjugate(trace, first), second, x)
+  }
+}
+
+proof fn rotation_divides(trace: Int, d: Number, rotation: Number, x: Number) {
+  require trace == 0 or trace == -1, is_rotation(trace, d, rotation), divides(trace, d, x)
+  claim divides(trace, rotation, x)
+
+  rotation_is_symmetric(trace, d, rotation)
+  divides_with(trace, rotation, one(), rotation)
+  divides_rotation(trace, rotation, rotation, d)
+  divides_zero(trace, rotation)
+  divides_combination(trace, rotation, cofactor(trace, d, x), d, zero())
+}
+
+proof fn mirror_image_divides(
+  trace: Int,
+  d: Number,
+  x: Number,
+  ratio: Int,
+  u: Number,
+  v: Number,
+  unit: Number,
+) {
+  require trace == 0 or trace == -1, norm(trace, x) == ratio * norm(trace, d)
+  require unit == plus(times(trace, u, x), times(trace, v, d)), norm(trace, unit) == 1
+  claim divides(trace, conjugate(trace, d), x)
+
+  turned_x = times(trace, x, conjugate(trace, unit))
+  quotient =
+    plus(scaled(ratio, times(trace, conjugate(trace, u), d)), times(trace, conjugate(trace, v), x))
+  prove turned_x == plus(
+    scaled(norm(trace, x), conjugate(trace, u)),
+    times(trace, times(trace, conjugate(trace, v), x), conjugate(trace, d)),
+  )
+  divides_with(trace, conjugate(trace, d), quotient, turned_x)
+  rotates_by(trace, x, conjugate(trace, unit), turned_x)
+  rotation_is_symmetric(trace, x, turned_x)
+  divides_rotation(trace, conjugate(trace, d), turned_x, x)
+}
+
+proof fn inert_prime_is_no_norm(trace: Int, prime: Int, x: Number) {
+  require trace == 0 or trace == -1, theory.is_prime(prime), is_inert(trace, prime)
+  claim norm(trace, x) != prime
+
+  if prime % 2 == 0 { theory.prime_has_no_factors(prime, 2, prime / 2) }
+  if prime % 3 == 0 { theory.prime_has_no_factors(prime, 3, prime / 3) }
+  if trace == 0 {
+    theory.squares_leave_zero_or_one(x.a)
+    theory.squares_leave_zero_or_one(x.b)
+  } else {
+    theory.squares_leave_zero_or_one(x.a + x.b)
+  }
+}
+
+proof fn inert_prime_divides(trace: Int, prime: Int, x: Number) {
+  require trace == 0 or trace == -1, theory.is_prime(prime), is_inert(trace, prime)
+  require theory.divides(prime, norm(trace, x))
+  claim divides(trace, whole(prime), x)
+
+  // The gcd's norm is a multiple of the prime that divides its square, and can't be the prime.
+  Bezout { gcd, u, v } = euclid(trace, x, whole(prime))
+  divides_norm_of_combination(trace, prime, x, u, v, gcd)
+  rest = cofactor(trace, gcd, whole(prime))
+  inert_prime_is_no_norm(trace, prime, gcd)
+  theory.factors_of_square(prime, norm(trace, rest), norm(trace, gcd))
+  rotates_by(trace, gcd, rest, whole(prime))
+  rotation_divides(trace, gcd, whole(prime), x)
+}
+
+pub proof fn product_divides(trace: Int, c: Number, d: Number, quotient: Number, x: Number) {
+  require trace == 0 or trace == -1, times(trace, quotient, d) == x, divides(trace, c, quotient)
+  claim divides(trace, times(trace, c, d), x)
+
+  rest = cofactor(trace, c, quotient)
+  times_is_associative(trace, rest, c, d)
+  divides_with(trace, times(trace, c, d), rest, x)
+}
+
+pub spec fn mixed_power(trace: Int, x: Number, x_count: Int, y: Number, y_count: Int) -> Number {
+  opaque
+
+  times(trace, power(trace, x, x_count), power(trace, y, y_count))
+}
+
+proof fn mixed_power_grows(trace: Int, x: Number, m: Int, y: Number, n: Int) {
+  require trace == 0 or trace == -1, m >= 0, n >= 0
+  claim mixed_power(trace, x, m + 1, y, n) == times(trace, mixed_power(trace, x, m, y, n), x)
+  claim mixed_power(trace, x, m, y, n + 1) == times(trace, mixed_power(trace, x, m, y, n), y)
+
+  times_is_associative(trace, power(trace, y, n), power(trace, x, m), x)
+  times_is_associative(trace, power(trace, x, m), power(trace, y, n), y)
+}
+
+// Takes a split prime's parts out of x, one at a time, and counts how many of them were `first`.
+pub spec fn count_of_first(
+  trace: Int,
+  prime: Int,
+  exponent: Int,
+  first: Number,
+  second: Number,
+  x: Number,
+  others: Int,
+) -> Int {
+  opaque
+
+  require trace == 0 or trace == -1, theory.is_prime(prime), is_split(trace, prime, first, second)
+  require exponent >= 0, norm(trace, x) == others * big.power(prime, exponent)
+  decreases exponent
+  claim 0 <= result <= exponent
+  claim divides(trace, mixed_power(trace, first, result, second, exponent - result), x)
+
+  if exponent == 0 {
+    proof divides_with(trace, mixed_power(trace, first, 0, second, 0), x, x)
+    return 0
+  }
+
+  smaller = others * big.power(prime, exponent - 1)
+  proof theory.divides_with(prime, smaller, norm(trace, x))
+  proof one_part_divides(trace, prime, first, second, x)
+  is_first = divides(trace, first, x)
+  taken = if is_first { first } else { second }
+  rest = cofactor(trace, taken, x)
+  proof theory.cancel(prime, norm(trace, rest), smaller)
+  count = count_of_first(trace, prime, exponent - 1, first, second, rest, others)
+  proof mixed_power_grows(trace, first, count, second, exponent - 1 - count)
+  proof product_divides(
+    trace,
+    mixed_power(trace, first, count, second, exponent - 1 - count),
+    taken,
+    rest,
+    x,
+  )
+  if is_first { count + 1 } else { count }
+}
+
+pub proof fn inert_power_divides(trace: Int, prime: Int, exponent: Int, x: Number, others: Int) {
+  require trace == 0 or trace == -1, theory.is_prime(prime), is_inert(trace, prime)
+  require exponent >= 0, norm(trace, x) == others * big.power(prime, exponent)
+  require not theory.divides(prime, others)
+  decreases exponent
+  claim exponent % 2 == 0 and divides(trace, power(trace, whole(prime), exponent / 2), x)
+
+  if exponent == 0 {
+    divides_with(trace, one(), x, x)
+  } else {
+    smaller = others * big.power(prime, exponent - 1)
+    theory.divides_with(prime, smaller, norm(trace, x))
+    inert_prime_divides(trace, prime, x)
+    rest = cofactor(trace, whole(prime), x)
+    theory.cancel(prime, norm(trace, rest) * prime, smaller)
+    theory.divides_with(prime, norm(trace, rest), smaller)
+    prove exponent >= 2
+    theory.cancel(prime, norm(trace, rest), others * big.power(prime, exponent - 2))
+    inert_power_divides(trace, prime, exponent - 2, rest, others)
+    product_divides(trace, power(trace, whole(prime), (exponent - 2) / 2), whole(prime), rest, x)
+  }
+}

@@ -7,6 +7,17 @@ pub spec fn Lattice.are_at(self, n: Int, points: [Point]) -> Bool {
   every point in points { point.lattice == self and point.norm_value() == n }
 }
 
+// Whether every point whose norm is n is among these.
+pub spec fn Lattice.has_all_at(self, n: Int, points: [Point]) -> Bool {
+  every x: Number {
+    if algebra.norm(@trace, x) == n { is_listed(x, points) }
+  }
+}
+
+pub spec fn is_listed(x: Number, points: [Point]) -> Bool {
+  any point in points { point.value() == x }
+}
+
 // Whether each point has a larger angle than all those before it, so that none is repeated.
 pub spec fn are_counterclockwise(points: [Point]) -> Bool {
   every i in 0..points.size {
@@ -23,23 +34,29 @@ pub spec fn is_way(n: Int, a: Int, b: Int) -> Bool { a * a + b * b == n and 0 <=
 // counterclockwise from the positive real axis. A negative number has none.
 pub fn Lattice.points_at(self, squared_distance: Int) -> List<Point> {
   claim @are_at(squared_distance, result) and are_counterclockwise(result)
+  claim if primality.is_reliable_for(squared_distance) { @has_all_at(squared_distance, result) }
 
   @points_at_big(Integer.from_int(squared_distance))
 }
 
 // The same as `points_at`, for a number of any size. It factors that number.
 pub fn Lattice.points_at_big(self, squared_distance: Integer) -> List<Point> {
-  claim @are_at(squared_distance.value(), result) and are_counterclockwise(result)
+  spec n = squared_distance.value()
+
+  claim @are_at(n, result) and are_counterclockwise(result)
+  claim if primality.is_reliable_for(n) { @has_all_at(n, result) }
 
   if squared_distance.is_zero() { return [@point(0, 0)] }
 
   sector = @standard_points_at(squared_distance)
   var circle = List<Point>()
   for turns, unit in @units() {
-    invariant @are_at(squared_distance.value(), circle) and @is_in_order_up_to(turns, circle)
+    invariant @are_at(n, circle) and @is_in_order_up_to(turns, circle)
+    invariant if @has_sector(n, sector) { @has_sectors_up_to(n, turns, circle) }
 
     arc = sector.map(point => point.mul(unit))
-    proof @next_arc_is_in_order(squared_distance.value(), sector, turns, circle, arc)
+    proof @next_arc_is_in_order(n, sector, turns, circle, arc)
+    proof if @has_sector(n, sector) { @next_arc_is_complete(n, sector, turns, circle, arc) }
     circle.append(arc)
   }
 
@@ -54,6 +71,14 @@ pub fn two_squares(n: Int) -> List<(Int, Int)> {
     every j in 0..i { result[j].0 < result[i].0 }
   }
 
+  claim if primality.is_reliable_for(n) {
+    every x: Number {
+      if is_way(n, x.a, x.b) {
+        any way in result { way.0 == x.a and way.1 == x.b }
+      }
+    }
+  }
+
   two_squares_big(Integer.from_int(n)).map(((a, b)) => {
     (a.to_int() else panic("a is at most n"), b.to_int() else panic("b is at most n"))
   })
@@ -66,17 +91,26 @@ pub fn two_squares_big(n: Integer) -> List<(Integer, Integer)> {
     every j in 0..i { result[j].0.value() < result[i].0.value() }
   }
 
+  claim if primality.is_reliable_for(n.value()) {
+    every x: Number {
+      if is_way(n.value(), x.a, x.b) {
+        any way in result { way.0.value() == x.a and way.1.value() == x.b }
+      }
+    }
+  }
+
   if n.is_zero() { return [(n, n)] }
 
-  Lattice.square.standard_points_at(n)
-    .filter(point => point.b.compare(point.a) <= 0)
-    .map(point => (point.b, point.a))
+  sector = Lattice.square.standard_points_at(n)
+  proof if primality.is_reliable_for(n.value()) { sector_has_each_way(n.value(), sector) }
+  sector.filter(point => point.b.compare(point.a) <= 0).map(point => (point.b, point.a))
 }
 
 // Returns the standard points whose norm is n, in order of angle.
 fn Lattice.standard_points_at(self, n: Integer) -> List<Point> {
   require not n.is_zero()
   claim @is_sector(n.value(), result)
+  claim if primality.is_reliable_for(n.value()) { @has_sector(n.value(), result) }
 
   if n.negative { return [] }
 
@@ -85,21 +119,50 @@ fn Lattice.standard_points_at(self, n: Integer) -> List<Point> {
   choices = powers.map(power => @with_norm(power))
 
   // The products multiply quickly, so this looks for a dead end before it makes any.
-  if choices.any(options => options.is_empty()) { return [] }
+  if choices.any(options => options.is_empty()) {
+    proof if whole_factors.are_prime(powers) { @dead_end_leaves_nothing(powers, choices) }
+    return []
+  }
 
   var points: List<Point> = [@point(1, 0)]
+  proof @one_divides_all(points)
   for at, options in choices {
     invariant @are_at(whole_factors.product(powers[..at]), points)
     invariant every point in points { point.is_standard_on(self) }
+    invariant if whole_factors.are_prime(powers) {
+      @divide_all_at(whole_factors.product(powers[..at]), points)
+    }
 
+    spec before = points
+    points = @products(points, options)
     prove @are_at(powers[at].value(), options)
-    points = points.flat_map(point => options.map(option => point.mul(option).standard()))
+    proof if whole_factors.are_prime(powers) {
+      whole_factors.exponent_is_exact(powers[..at + 1], at)
+      @products_divide_all(whole_factors.product(powers[..at]), powers[at], before, options, points)
+    }
   }
+
+  proof if whole_factors.are_prime(powers) { @divisors_are_the_sector(n.value(), points) }
 
   // On one circle, within the standard sector, b grows with the angle.
   proof @b_tells_points_apart(n.value(), points)
   sort_by_b(edit points)
   points
+}
+
+// Returns each point times each option, as a standard representative.
+fn Lattice.products(self, points: [Point], options: [Point]) -> List<Point> {
+  proved require every point in points { point.lattice == self }
+  claim @has_products(points, options, result)
+  claim every product in result {
+    product.is_standard_on(self) and any point in points {
+      any option in options {
+        product.norm_value() == point.norm_value() * option.norm_value()
+      }
+    }
+  }
+
+  points.flat_map(point => options.map(option => point.mul(option).standard()))
 }
 
 fn sort_by_b(edit points: List<Point>) {

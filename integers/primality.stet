@@ -25,10 +25,11 @@ pub fn primes_below(limit: Size) -> List<Int> {
   primes
 }
 
-// Whether no composite divisor of n fools `is_prime`. No number is known for which this is false.
+// Whether no composite divisor of a positive n fools `is_prime`. No number is known for which this
+// is false.
 pub spec fn is_reliable_for(n: Int) -> Bool {
   every divisor: Nat {
-    if theory.divides(divisor.value(), n) and is_prime(divisor) returns true {
+    if n > 0 and theory.divides(divisor.value(), n) and is_prime(divisor) returns true {
       theory.is_prime(divisor.value())
     }
   }

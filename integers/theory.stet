@@ -124,3 +124,14 @@ pub proof fn squares_leave_zero_or_one(n: Int) {
     prove n * n == 3 * third * (n + left) + left.abs()
   }
 }
+
+pub proof fn prime_divides_no_other_power(prime: Int, other: Int, exponent: Int) {
+  require is_prime(prime), is_prime(other), prime != other
+  claim not divides(prime, power(other, exponent))
+
+  if exponent > 0 {
+    prime_divides_no_other_power(prime, other, exponent - 1)
+    prime_divides_a_factor(prime, other, power(other, exponent - 1))
+    if divides(prime, other) { prime_has_no_factors(other, prime, other / prime) }
+  }
+}

@@ -7,6 +7,8 @@ part of algebra
 pub spec fn sector_of(trace: Int, x: Number) -> Int {
   opaque
 
+  claim if trace == 0 or trace == -1 { 0 <= result < unit_count(trace) }
+
   if is_standard(trace, x) { 0 } else { unit_count(trace) - turns_to_standard(trace, x) }
 }
 
@@ -61,4 +63,25 @@ pub proof fn turning_keeps_cross(trace: Int, x: Number, y: Number, unit: Number)
   claim cross(times(trace, x, unit), times(trace, y, unit)) == cross(x, y)
 
   norm_divides_area(trace, unit, x, y, times(trace, x, unit), times(trace, y, unit))
+}
+
+// The standard number that turns into x.
+pub spec fn turned_back(trace: Int, x: Number) -> Number {
+  opaque
+
+  require trace == 0 or trace == -1
+  claim is_standard(trace, result) and norm(trace, result) == norm(trace, x)
+  claim times(trace, result, turned_by(trace, one(), sector_of(trace, x))) == x
+
+  count = sector_of(trace, x)
+  unit = turned_by(trace, one(), count)
+  back = times(trace, x, conjugate(trace, unit))
+  proof norms_multiply(trace, x, conjugate(trace, unit))
+  prove is_standard(trace, back) and times(trace, back, unit) == x by {
+    unfold turned_by(trace, one(), count) 7
+    unfold sector_of(trace, x)
+    cases count, trace == 0
+  }
+
+  back
 }

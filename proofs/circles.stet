@@ -138,3 +138,139 @@ proof fn Lattice.powers_are_all_options(
     }
   }
 }
+
+// Whether every number whose norm is n is a multiple of one of the points.
+spec fn Lattice.divide_all_at(self, n: Int, points: [Point]) -> Bool {
+  opaque
+
+  every x: Number {
+    if algebra.norm(@trace, x) == n { @has_divisor(points, x) }
+  }
+}
+
+spec fn Lattice.has_products(self, points: [Point], options: [Point], products: [Point]) -> Bool {
+  every point in points {
+    every option in options {
+      exact = algebra.times(@trace, point.value(), option.value())
+      any product in products { algebra.is_rotation(@trace, exact, product.value()) }
+    }
+  }
+}
+
+// Whether every standard number whose norm is n is listed.
+spec fn Lattice.has_sector(self, n: Int, points: [Point]) -> Bool {
+  every x: Number {
+    if algebra.norm(@trace, x) == n and algebra.is_standard(@trace, x) { is_listed(x, points) }
+  }
+}
+
+spec fn Lattice.has_sectors_up_to(self, n: Int, count: Int, points: [Point]) -> Bool {
+  every x: Number {
+    if algebra.norm(@trace, x) == n and algebra.sector_of(@trace, x) < count {
+      is_listed(x, points)
+    }
+  }
+}
+
+proof fn Lattice.dead_end_leaves_nothing(self, powers: [PrimePower], choices: [List<Point>]) {
+  require whole_factors.are_prime(powers), whole_factors.is_increasing(powers)
+  require choices.size == powers.size,
+    every at, options in choices { @are_all_options(powers[at], options) }
+  require any options in choices { options.size == 0 }
+  claim every x: Number { algebra.norm(@trace, x) != whole_factors.product(powers) }
+
+  if choices.find_where(options => options.size == 0) is some(at) {
+    whole_factors.exponent_is_exact(powers, at)
+    unfold @are_all_options(powers[at], choices[at])
+  }
+}
+
+proof fn Lattice.one_divides_all(self, points: [Point]) {
+  require points.size == 1, points[0].value() == algebra.one()
+  claim @divide_all_at(1, points)
+
+  prove every x: Number { @has_divisor(points, x) } by {
+    algebra.divides_with(@trace, points[0].value(), x, x)
+  }
+}
+
+proof fn Lattice.products_divide_all(
+  self,
+  n: Int,
+  power: PrimePower,
+  points: [Point],
+  options: [Point],
+  products: [Point],
+) {
+  require @divide_all_at(n, points), @has_products(points, options, products)
+  require @are_all_options(power, options), @are_at(power.value(), options)
+  require theory.has_exponent(n * power.value(), power.prime.value(), power.exponent)
+  claim @divide_all_at(n * power.value(), products)
+
+  unfold @divide_all_at(n, points)
+  unfold @are_all_options(power, options)
+  prove every x: Number {
+    if algebra.norm(@trace, x) == n * power.value() { @has_divisor(products, x) }
+  } by {
+    option = @divisor_of(options, x)
+    rest = algebra.cofactor(@trace, option.value(), x)
+    theory.cancel(power.value(), algebra.norm(@trace, rest), n)
+    point = @divisor_of(points, rest)
+    algebra.product_divides(@trace, point.value(), option.value(), rest, x)
+    exact = algebra.times(@trace, point.value(), option.value())
+    prove every product in products {
+      if algebra.is_rotation(@trace, exact, product.value()) {
+        algebra.divides(@trace, product.value(), x)
+      }
+    } by {
+      algebra.rotation_divides(@trace, exact, product.value(), x)
+    }
+  }
+}
+
+spec fn Lattice.divisor_of(self, points: [Point], x: Number) -> Point {
+  opaque
+
+  require @has_divisor(points, x)
+  claim points.has(result) and algebra.divides(@trace, result.value(), x)
+
+  points[points.find_where(point => algebra.divides(@trace, point.value(), x)) else never]
+}
+
+proof fn Lattice.divisors_are_the_sector(self, n: Int, points: [Point]) {
+  require n != 0, @divide_all_at(n, points), @are_at(n, points)
+  require every point in points { point.is_standard_on(self) }
+  claim @has_sector(n, points)
+
+  unfold @divide_all_at(n, points)
+  prove every x: Number {
+    if algebra.norm(@trace, x) == n and algebra.is_standard(@trace, x) { is_listed(x, points) }
+  } by {
+    algebra.standard_divisor_of_same_size(@trace, @divisor_of(points, x).value(), x)
+  }
+}
+
+proof fn sector_has_each_way(n: Int, sector: [Point]) {
+  require Lattice.square.has_sector(n, sector)
+  claim every x: Number {
+    if is_way(n, x.a, x.b) { is_listed(Number { a: x.b, b: x.a }, sector) }
+  }
+}
+
+proof fn Lattice.next_arc_is_complete(
+  self,
+  n: Int,
+  sector: [Point],
+  count: Int,
+  done: [Point],
+  arc: [Point],
+) {
+  require @has_sector(n, sector), @has_sectors_up_to(n, count, done), @is_turned(sector, count, arc)
+  claim @has_sectors_up_to(n, count + 1, done + arc)
+
+  prove every x: Number {
+    if algebra.norm(@trace, x) == n and algebra.sector_of(@trace, x) == count { is_listed(x, arc) }
+  } by {
+    prove is_listed(algebra.turned_back(@trace, x), sector)
+  }
+}

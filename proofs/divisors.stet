@@ -12,7 +12,7 @@ pub spec fn have_same_divisors(trace: Int, x: Number, y: Number, u: Number, v: N
 
 spec fn negated(x: Number) -> Number { Number { a: -x.a, b: -x.b } }
 
-proof fn divides_with(trace: Int, d: Number, quotient: Number, x: Number) {
+pub proof fn divides_with(trace: Int, d: Number, quotient: Number, x: Number) {
   require times(trace, quotient, d) == x
   claim divides(trace, d, x)
 }

@@ -21,7 +21,7 @@ proof fn one_part_divides(trace: Int, prime: Int, first: Number, second: Number,
   }
 }
 
-proof fn rotation_divides(trace: Int, d: Number, rotation: Number, x: Number) {
+pub proof fn rotation_divides(trace: Int, d: Number, rotation: Number, x: Number) {
   require trace == 0 or trace == -1, is_rotation(trace, d, rotation), divides(trace, d, x)
   claim divides(trace, rotation, x)
 

@@ -106,3 +106,14 @@ pub proof fn rotation_keeps_norm(trace: Int, x: Number, y: Number) {
     norms_multiply(trace, x, unit)
   }
 }
+
+pub proof fn standard_divisor_of_same_size(trace: Int, d: Number, x: Number) {
+  require trace == 0 or trace == -1, is_standard(trace, d), is_standard(trace, x)
+  require divides(trace, d, x), norm(trace, d) == norm(trace, x), norm(trace, x) != 0
+  claim d == x
+
+  unit = cofactor(trace, d, x)
+  theory.cancel(norm(trace, d), norm(trace, unit), 1)
+  rotates_by(trace, d, unit, x)
+  standard_rotations_are_equal(trace, d, x)
+}

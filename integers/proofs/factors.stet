@@ -52,3 +52,25 @@ proof fn order_keeps_the_product(powers: [PrimePower], others: [PrimePower]) {
     }
   }
 }
+
+proof fn other_prime_divides_no_product(prime: Int, powers: [PrimePower]) {
+  require theory.is_prime(prime), are_prime(powers)
+  require every power in powers { power.prime.value() != prime }
+  claim product(powers) > 0 and not theory.divides(prime, product(powers))
+
+  if powers.last() is some(last) {
+    front = powers[..powers.size - 1]
+    other_prime_divides_no_product(prime, front)
+    theory.prime_divides_no_other_power(prime, last.prime.value(), last.exponent)
+    theory.prime_divides_a_factor(prime, product(front), last.value())
+  }
+}
+
+pub proof fn exponent_is_exact(powers: [PrimePower], at: Int) {
+  require are_prime(powers), is_increasing(powers), 0 <= at < powers.size
+  claim theory.has_exponent(product(powers), powers[at].prime.value(), powers[at].exponent)
+
+  product_without(powers, at)
+  other_prime_divides_no_product(powers[at].prime.value(), powers.without(at))
+  theory.divides_with(powers[at].value(), product(powers.without(at)), product(powers))
+}

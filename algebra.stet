@@ -129,6 +129,17 @@ pub spec fn power(trace: Int, x: Number, exponent: Int) -> Number {
   if exponent <= 0 { one() } else { times(trace, power(trace, x, exponent - 1), x) }
 }
 
+// Whether x is neither zero nor a unit, and is a product of two numbers only if one is a unit.
+pub spec fn is_prime(trace: Int, x: Number) -> Bool {
+  opaque
+
+  norm(trace, x) > 1 and every y: Number {
+    every z: Number {
+      if times(trace, y, z) == x { norm(trace, y) == 1 or norm(trace, z) == 1 }
+    }
+  }
+}
+
 // Whether an ordinary prime is one of those that stay prime on the lattice.
 pub spec fn is_inert(trace: Int, prime: Int) -> Bool {
   if trace == 0 { prime != 2 and prime % 4 != 1 } else { prime != 3 and prime % 6 != 1 }

@@ -24,10 +24,20 @@ spec fn Splitting.is_of(self, lattice: Lattice, n: Int) -> Bool {
 // Whether the point is neither zero nor a unit, and isn't a product of two smaller points. This is
 // fast even where factoring is slow.
 pub fn Point.is_prime(self) -> Bool {
+  claim if result and primality.is_reliable_for(@norm_value()) {
+    algebra.is_prime(@lattice.trace, @value())
+  }
+
+  proof algebra.prime_norm_means_prime(@lattice.trace, @value())
   standard = @standard()
   if not standard.b.is_zero() { return primality.is_prime(@norm().magnitude) }
 
   whole = standard.a.magnitude
+  proof if whole.value() > 0 {
+    theory.divides_with(whole.value(), whole.value(), @norm_value())
+    algebra.inert_means_prime(@lattice.trace, whole.value(), @value())
+  }
+
   primality.is_prime(whole) and @lattice.is_inert(whole)
 }
 

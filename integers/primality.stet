@@ -38,6 +38,8 @@ pub spec fn is_reliable_for(n: Int) -> Bool {
 // The Baillie-PSW test. It accepts every prime. It's known to accept no composite below 2^64, and
 // nobody has found a larger one that it does accept.
 pub fn is_prime(n: Nat) -> Bool {
+  claim if result { n.value() >= 2 }
+
   if n.to_u64() is some(word) and word < trial_limit * trial_limit {
     small = Int(word)
     return small >= 2 and small_primes.all(prime => prime * prime > small or small % prime != 0)

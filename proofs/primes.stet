@@ -117,3 +117,40 @@ pub proof fn standard_divisor_of_same_size(trace: Int, d: Number, x: Number) {
   rotates_by(trace, d, unit, x)
   standard_rotations_are_equal(trace, d, x)
 }
+
+pub proof fn prime_norm_means_prime(trace: Int, x: Number) {
+  require trace == 0 or trace == -1
+  claim if theory.is_prime(norm(trace, x)) { is_prime(trace, x) } by {
+    prove every y: Number {
+      every z: Number {
+        if times(trace, y, z) == x { norm(trace, y) == 1 or norm(trace, z) == 1 }
+      }
+    } by {
+      norms_multiply(trace, y, z)
+      theory.prime_has_no_factors(norm(trace, x), norm(trace, y), norm(trace, z))
+    }
+  }
+}
+
+pub proof fn inert_means_prime(trace: Int, prime: Int, x: Number) {
+  require trace == 0 or trace == -1, norm(trace, x) == prime * prime
+  claim if theory.is_prime(prime) and is_inert(trace, prime) { is_prime(trace, x) } by {
+    prove every y: Number {
+      every z: Number {
+        if times(trace, y, z) == x { norm(trace, y) == 1 or norm(trace, z) == 1 }
+      }
+    } by {
+      (m, n) = (norm(trace, y), norm(trace, z))
+      norms_multiply(trace, y, z)
+      inert_prime_is_no_norm(trace, prime, y)
+      inert_prime_is_no_norm(trace, prime, z)
+      theory.divides_with(prime, prime, m * n)
+      theory.prime_divides_a_factor(prime, m, n)
+      if theory.divides(prime, n) {
+        theory.factors_of_square(prime, m, n)
+      } else {
+        theory.factors_of_square(prime, n, m)
+      }
+    }
+  }
+}

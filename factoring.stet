@@ -21,6 +21,12 @@ pub spec fn product(trace: Int, factors: [Factor]) -> Number {
   algebra.times(trace, others, algebra.power(trace, last.prime.value(), last.exponent))
 }
 
+// Whether x has the smaller norm, or the same norm and the smaller angle.
+pub spec fn is_listed_before(x: Point, y: Point) -> Bool {
+  x.norm_value() < y.norm_value()
+    or (x.norm_value() == y.norm_value() and algebra.has_smaller_angle(x.value(), y.value()))
+}
+
 // Factors the point into primes. A unit has none. The time depends on the second largest prime
 // factor of the norm, and grows quickly with it.
 pub fn Point.factor(self) -> Factorization fails ZeroHasNoFactorization {
@@ -33,13 +39,36 @@ pub fn Point.factor(self) -> Factorization fails ZeroHasNoFactorization {
 
   claim if succeeds { result.unit.lattice == @lattice and result.unit.is_unit() }
   claim if succeeds {
-    every factor in result.factors { factor.prime.lattice == @lattice and factor.exponent > 0 }
+    every factor in result.factors {
+      factor.prime.is_standard_on(@lattice) and factor.exponent > 0
+    }
+  }
+
+  claim if succeeds {
+    every i in 0..result.factors.size {
+      every j in 0..i {
+        is_listed_before(result.factors[j].prime, result.factors[i].prime)
+      }
+    }
+  }
+
+  claim if succeeds and primality.is_reliable_for(@norm_value()) {
+    every factor in result.factors { algebra.is_prime(trace, factor.prime.value()) }
   }
 
   if @is_zero() { fail ZeroHasNoFactorization {} }
 
+  candidates = @candidate_primes()
   var factors = List<Factor>(), rest = self
-  for prime in @candidate_primes() {
+  for at, prime in candidates {
+    invariant every factor in factors {
+      any i in 0..at { candidates[i] == factor.prime }
+    }
+
+    invariant every i in 0..factors.size {
+      every j in 0..i { is_listed_before(factors[j].prime, factors[i].prime) }
+    }
+
     invariant rest.lattice == @lattice
     invariant algebra.times(trace, product(trace, factors), rest.value()) == @value()
 
@@ -59,28 +88,79 @@ pub fn Point.factor(self) -> Factorization fails ZeroHasNoFactorization {
 
 // Returns the standard primes that divide the norm, in a Factorization's order.
 fn Point.candidate_primes(self) -> List<Point> {
+  proved require @value() != algebra.zero()
+  spec is_reliable = primality.is_reliable_for(@norm_value())
+
+  claim every prime in result { prime.is_standard_on(@lattice) }
+  claim every i in 0..result.size {
+    every j in 0..i { is_listed_before(result[j], result[i]) }
+  }
+
+  claim if is_reliable {
+    every prime in result { algebra.is_prime(@lattice.trace, prime.value()) }
+  }
+
   // What the coordinates share is far easier to factor by itself than as part of the norm.
   content = @content().magnitude
   rest = exact_quotient(@norm().magnitude, content.mul(content))
     else panic("its square divides the norm")
+  proof algebra.only_zero_has_no_size(@lattice.trace, @value())
+  prove rest.value() * (content.value() * content.value()) == @norm_value()
+  proof primality.is_reliable_for_divisor(
+    @norm_value(),
+    content.value(),
+    content.value() * rest.value(),
+  )
+  proof primality.is_reliable_for_divisor(
+    @norm_value(),
+    rest.value(),
+    content.value() * content.value(),
+  )
 
   var primes = List<Point>()
   for power in prime_powers(content) + prime_powers(rest) {
-    match @lattice.splitting(power.prime) {
+    invariant every prime in primes { prime.is_standard_on(@lattice) }
+    invariant if is_reliable {
+      every prime in primes { algebra.is_prime(@lattice.trace, prime.value()) }
+    }
+
+    splitting = @lattice.splitting(power.prime)
+    proof splitting.parts_are_prime(@lattice, power.prime.value())
+    match take splitting {
       :inert(prime) | :ramified(prime) => primes.push(prime)
       :split(first, second) => primes.append([first, second])
     }
   }
 
-  primes.sort_with(comes_before)
-  primes.dedup()
+  proof @lattice.norm_and_b_give_the_order(primes)
+  sort_by_norm(edit primes)
   primes
 }
 
-// Orders standard points by norm, and then by angle.
-fn comes_before(x: Point, y: Point) -> Bool {
-  (x.norm().compare(y.norm()), x.b.compare(y.b)) < (0, 0)
+// Sorts standard points by norm, and then by angle, and drops repeats.
+fn sort_by_norm(edit points: List<Point>) {
+  proved require every x in points {
+    every y in points { x == y or sort_key(x) != sort_key(y) }
+  }
+
+  claim every point in points { (old points).has(point) }
+  claim every i in 0..points.size {
+    every j in 0..i { sort_key(points[j]) < sort_key(points[i]) }
+  }
+
+  var sized = points.map(point => (point.norm(), point))
+  prove every pair in sized { pair.0.value() == pair.1.norm_value() and points.has(pair.1) }
+  sized.sort_with(((x_norm, x), (y_norm, y)) => (x_norm.compare(y_norm), x.b.compare(y.b)) < (0, 0))
+  points = sized.map(((_, point)) => point)
+  prove every i in 0..points.size {
+    every j in 0..i { sort_key(points[j]) <= sort_key(points[i]) }
+  }
+
+  proof dedup_makes_order_strict(points)
+  points.dedup()
 }
+
+spec fn sort_key(point: Point) -> (Int, Int) { (point.norm_value(), point.b.value()) }
 
 // Divides by the prime as often as it can, and returns how often that was.
 fn Point.divide_out(edit self, prime: Point) -> Size {

@@ -4,7 +4,15 @@
 
 pub module
 
-part rotation, division, divisors, remainders, primes, factoring, circles, proofs/circles
+part rotation
+part division
+part divisors
+part remainders
+part primes
+part factoring
+part circles
+part proofs/factoring
+part proofs/circles
 
 import big { Integer, Nat }
 import ./algebra

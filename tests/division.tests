@@ -27,6 +27,19 @@ test "no other quotient leaves a smaller remainder" {
   }
 }
 
+test "of the nearest quotients, the one with the smallest b wins, and then the smallest a" {
+  lattice = each(Lattice.all)
+  for divisor in grid(lattice, 3).filter(point => not point.is_zero()) {
+    for x in grid(lattice, 3) {
+      quotient = x.div_rem(divisor).quotient
+      nearby = grid(lattice, 1).map(step => spot(quotient.add(step)))
+      best =
+        nearby.min_by(other => (spot(x).minus(other.times(spot(divisor))).norm(), other.y, other.x))
+      expect best == spot(quotient)
+    }
+  }
+}
+
 test "adding a multiple of the divisor leaves the remainder alone, even in a tie" {
   lattice = each(Lattice.all)
   for divisor in grid(lattice, 3).filter(point => not point.is_zero()) {

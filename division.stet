@@ -17,6 +17,7 @@ pub fn Point.div_rem(self, divisor: Point) -> Division fails DivisionByZero {
   require divisor.lattice == @lattice
   spec trace = @lattice.trace
 
+  claim never panics except ["deep recursion"]
   claim fails == (divisor.value() == algebra.zero())
   claim if succeeds {
     result.quotient.lattice == @lattice and result.remainder.lattice == @lattice

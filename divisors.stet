@@ -5,6 +5,7 @@ part of plane
 // Whether `other` is a multiple of this point. Zero divides only zero.
 pub fn Point.divides(self, other: Point) -> Bool {
   require other.lattice == @lattice
+  claim never panics except ["deep recursion"]
   claim result == algebra.divides(@lattice.trace, @value(), other.value())
 
   division = other.div_rem(self) catch DivisionByZero(_) { return other.is_zero() }
@@ -25,6 +26,7 @@ pub fn Point.gcd(self, other: Point) -> Point {
   require other.lattice == @lattice
   spec trace = @lattice.trace
 
+  claim never panics except ["deep recursion"]
   claim result.lattice == @lattice and algebra.is_standard(trace, result.value())
   claim algebra.divides(trace, result.value(), @value())
   claim algebra.divides(trace, result.value(), other.value())

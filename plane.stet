@@ -70,6 +70,7 @@ pub fn Point.is_zero(self) -> Bool {
 
 pub fn Point.add(self, other: Point) -> Point {
   require other.lattice == @lattice
+  claim never panics
   claim result.lattice == @lattice and result.value() == algebra.plus(@value(), other.value())
 
   Point { lattice: @lattice, a: @a.add(other.a), b: @b.add(other.b) }
@@ -77,12 +78,14 @@ pub fn Point.add(self, other: Point) -> Point {
 
 pub fn Point.sub(self, other: Point) -> Point {
   require other.lattice == @lattice
+  claim never panics
   claim result.lattice == @lattice and algebra.plus(result.value(), other.value()) == @value()
 
   Point { lattice: @lattice, a: @a.sub(other.a), b: @b.sub(other.b) }
 }
 
 pub fn Point.neg(self) -> Point {
+  claim never panics
   claim result.lattice == @lattice and algebra.plus(result.value(), @value()) == algebra.zero()
 
   Point { lattice: @lattice, a: @a.neg(), b: @b.neg() }
@@ -91,6 +94,7 @@ pub fn Point.neg(self) -> Point {
 // Multiplies as complex numbers do: the distances from the origin multiply, and the angles add.
 pub fn Point.mul(self, other: Point) -> Point {
   require other.lattice == @lattice
+  claim never panics except ["deep recursion"]
   claim result.lattice == @lattice
   claim result.value() == algebra.times(@lattice.trace, @value(), other.value())
   claim result.norm_value() == @norm_value() * other.norm_value()
@@ -108,6 +112,7 @@ pub fn Point.mul(self, other: Point) -> Point {
 pub fn Point.pow(self, exponent: Size) -> Point {
   spec trace = @lattice.trace
 
+  claim never panics except ["deep recursion"]
   claim result.lattice == @lattice and result.value() == algebra.power(trace, @value(), exponent)
   claim result.norm_value() == big.power(@norm_value(), exponent)
   claim terminates
@@ -129,6 +134,7 @@ pub fn Point.pow(self, exponent: Size) -> Point {
 
 // Returns the mirror image in the real axis.
 pub fn Point.conjugate(self) -> Point {
+  claim never panics
   claim result.lattice == @lattice
   claim result.value() == algebra.conjugate(@lattice.trace, @value())
 
@@ -137,6 +143,7 @@ pub fn Point.conjugate(self) -> Point {
 
 // Returns the squared distance from the origin, which is the measure of a point's size.
 pub fn Point.norm(self) -> Integer {
+  claim never panics except ["deep recursion"]
   claim result.value() == algebra.norm(@lattice.trace, @value())
 
   @a.mul(@a.add(@b.mul_int(@lattice.trace))).add(@b.mul(@b))

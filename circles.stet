@@ -18,7 +18,7 @@ pub spec fn is_listed(x: Number, points: [Point]) -> Bool {
   any point in points { point.value() == x }
 }
 
-// Whether each point has a larger angle than all those before it, so that none is repeated.
+// Whether each point has a larger angle than all those before it.
 pub spec fn are_counterclockwise(points: [Point]) -> Bool {
   every i in 0..points.size {
     every j in 0..i {
@@ -34,6 +34,7 @@ pub spec fn is_way(n: Int, a: Int, b: Int) -> Bool { a * a + b * b == n and 0 <=
 // counterclockwise from the positive real axis. A negative number has none.
 pub fn Lattice.points_at(self, squared_distance: Int) -> List<Point> {
   claim @are_at(squared_distance, result) and are_counterclockwise(result)
+  claim result.all_distinct(point => point.value())
   claim if primality.is_reliable_for(squared_distance) { @has_all_at(squared_distance, result) }
 
   @points_at_big(Integer.from_int(squared_distance))
@@ -44,6 +45,7 @@ pub fn Lattice.points_at_big(self, squared_distance: Integer) -> List<Point> {
   spec n = squared_distance.value()
 
   claim @are_at(n, result) and are_counterclockwise(result)
+  claim result.all_distinct(point => point.value())
   claim if primality.is_reliable_for(n) { @has_all_at(n, result) }
 
   if squared_distance.is_zero() { return [@point(0, 0)] }

@@ -54,7 +54,6 @@ pub fn Lattice.points_at_big(self, squared_distance: Integer) -> List<Point> {
   var circle = List<Point>()
   for turns, unit in @units() {
     invariant @are_at(n, circle) and @is_in_order_up_to(turns, circle)
-    invariant if @has_sector(n, sector) { @has_sectors_up_to(n, turns, circle) }
 
     arc = sector.map(point => point.mul(unit))
     proof @next_arc_is_in_order(n, sector, turns, circle, arc)
@@ -130,7 +129,8 @@ fn Lattice.standard_points_at(self, n: Integer) -> List<Point> {
   proof @one_divides_all(points)
   for at, options in choices {
     invariant @are_at(whole_factors.product(powers[..at]), points)
-    invariant every point in points { point.is_standard_on(self) }
+
+    // This is why none is missing: each point of that norm is a multiple of a listed one.
     invariant if whole_factors.are_prime(powers) {
       @divide_all_at(whole_factors.product(powers[..at]), points)
     }

@@ -62,7 +62,6 @@ pub fn Point.div_rem(self, divisor: Point) -> Division fails DivisionByZero {
     quotient.value(),
     remainder.value(),
   )
-  proof unfold algebra.remainder_of(trace, @value(), divisor.value())
   Division { quotient, remainder }
 }
 

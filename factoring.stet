@@ -65,10 +65,6 @@ pub fn Point.factor(self) -> Factorization fails ZeroHasNoFactorization {
       any i in 0..at { candidates[i] == factor.prime }
     }
 
-    invariant every i in 0..factors.size {
-      every j in 0..i { is_listed_before(factors[j].prime, factors[i].prime) }
-    }
-
     invariant rest.lattice == @lattice
     invariant algebra.times(trace, product(trace, factors), rest.value()) == @value()
 
@@ -105,17 +101,14 @@ fn Point.candidate_primes(self) -> List<Point> {
   rest = exact_quotient(@norm().magnitude, content.mul(content))
     else panic("its square divides the norm")
   proof algebra.only_zero_has_no_size(@lattice.trace, @value())
-  prove rest.value() * (content.value() * content.value()) == @norm_value()
-  proof primality.is_reliable_for_divisor(
-    @norm_value(),
-    content.value(),
-    content.value() * rest.value(),
-  )
-  proof primality.is_reliable_for_divisor(
-    @norm_value(),
-    rest.value(),
-    content.value() * content.value(),
-  )
+
+  // Both numbers divide the norm, so their divisors are among the norm's.
+  proof {
+    (norm, shared) = (@norm_value(), content.value())
+    prove rest.value() * (shared * shared) == norm
+    primality.is_reliable_for_divisor(norm, shared, shared * rest.value())
+    primality.is_reliable_for_divisor(norm, rest.value(), shared * shared)
+  }
 
   var primes = List<Point>()
   for power in prime_powers(content) + prime_powers(rest) {

@@ -34,7 +34,6 @@ pub fn Point.is_prime(self) -> Bool {
 
   whole = standard.a.magnitude
   proof if whole.value() > 0 {
-    theory.divides_with(whole.value(), whole.value(), @norm_value())
     algebra.inert_means_prime(@lattice.trace, whole.value(), @value())
   }
 
@@ -53,7 +52,6 @@ fn Lattice.ramified_prime(self) -> Nat {
 fn Lattice.is_inert(self, prime: Nat) -> Bool {
   claim result == algebra.is_inert(@trace, prime.value())
 
-  proof prime.equals_by_value(@ramified_prime())
   prime != @ramified_prime() and small_modulo(prime, @unit_count()) != 1
 }
 
@@ -70,16 +68,7 @@ fn Lattice.splitting(self, prime: Nat) -> Splitting {
   if @is_inert(prime) { return :inert(@whole(prime)) }
 
   turn = @point(1, 0).rotate()
-  if prime == @ramified_prime() {
-    factor = turn.add(@point(1, 0))
-    proof algebra.rotates_by(
-      @trace,
-      algebra.conjugate(@trace, factor.value()),
-      turn.value(),
-      factor.value(),
-    )
-    return :ramified(factor)
-  }
+  if prime == @ramified_prime() { return :ramified(turn.add(@point(1, 0))) }
 
   // Modulo one of the prime's two factors, `turn` equals a whole number of the same order, 4 or 6.
   // That factor then divides their difference. A third or more of the bases give such a number.

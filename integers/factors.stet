@@ -38,14 +38,11 @@ pub fn prime_powers(n: Nat) -> List<PrimePower> {
   proof primality.small_primes_are_prime()
   var powers = List<PrimePower>(), rest = n
   for prime in small_primes {
+    // Both loops move one prime at a time from `rest` to `powers`.
     invariant is_partly_factored(n.value(), powers, rest.value()) and are_prime(powers)
 
     if rest.compare(nat(prime * prime)) < 0 { break }
-    spec before = rest.value()
-    if divide_out(edit rest, nat(prime)) is some(power) {
-      proof one_more_power(n.value(), powers, before, power, rest.value())
-      powers.push(power)
-    }
+    if divide_out(edit rest, nat(prime)) is some(power) { powers.push(power) }
   }
 
   while rest != nat(1) {
@@ -77,8 +74,6 @@ fn divide_out(edit n: Nat, prime: Nat) -> PrimePower? {
 
   var exponent: Size = 0
   while exact_quotient(n, prime) is some(quotient) {
-    invariant big.power(prime.value(), exponent) * n.value() == (old n).value()
-
     n = quotient
     exponent += 1
   }

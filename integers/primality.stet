@@ -38,12 +38,6 @@ pub spec fn is_reliable_for(n: Int) -> Bool {
 pub proof fn is_reliable_for_divisor(n: Int, part: Int, rest: Int) {
   require n > 0, n == rest * part
   claim if is_reliable_for(n) { is_reliable_for(part) }
-
-  prove every divisor: Nat {
-    if theory.divides(divisor.value(), part) { theory.divides(divisor.value(), n) }
-  } by {
-    theory.divides_multiple(divisor.value(), rest, part)
-  }
 }
 
 // The Baillie-PSW test. It accepts every prime. It's known to accept no composite below 2^64, and

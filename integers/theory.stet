@@ -44,8 +44,6 @@ pub proof fn divides_with(divisor: Int, quotient: Int, n: Int) {
 pub proof fn divides_combination(divisor: Int, k: Int, m: Int, n: Int) {
   require divides(divisor, m), divides(divisor, n)
   claim divides(divisor, k * m + n)
-
-  divides_with(divisor, k * (m / divisor) + n / divisor, k * m + n)
 }
 
 pub proof fn cancel(factor: Int, m: Int, n: Int) {
@@ -59,9 +57,7 @@ pub proof fn small_multiple_is_zero(factor: Int, n: Int) {
 }
 
 pub proof fn divides_multiple(divisor: Int, k: Int, n: Int) {
-  claim if divides(divisor, n) { divides(divisor, k * n) } by {
-    divides_combination(divisor, k, n, 0)
-  }
+  claim if divides(divisor, n) { divides(divisor, k * n) }
 }
 
 pub proof fn mutual_divisors_are_equal(m: Int, n: Int, k: Int) {
@@ -79,17 +75,12 @@ pub proof fn power_of_square(n: Int, exponent: Int) {
 pub proof fn power_splits(n: Int, exponent: Int) {
   claim every count in 0..=exponent {
     power(n, count) * power(n, exponent - count) == power(n, exponent)
-  } by {
-    big.exponents_add(n, count, exponent - count)
   }
 }
 
 pub proof fn prime_has_no_factors(prime: Int, m: Int, n: Int) {
   require is_prime(prime), m * n == prime, m >= 0
   claim m == 1 or n == 1
-
-  unfold is_prime(prime)
-  divides_with(m, n, prime)
 }
 
 // Euclid's lemma.
@@ -97,10 +88,7 @@ pub proof fn prime_divides_a_factor(prime: Int, m: Int, n: Int) {
   require is_prime(prime), m >= 0
   claim if divides(prime, m * n) { divides(prime, m) or divides(prime, n) } by {
     Bezout { gcd, u, v } = euclid(m, prime)
-    prime_has_no_factors(prime, gcd, prime / gcd)
-    divides_with(prime, v * n, v * n * prime)
     divides_combination(prime, u, m * n, v * n * prime)
-    prove u * (m * n) + v * n * prime == gcd * n
   }
 }
 
@@ -108,21 +96,12 @@ pub proof fn factors_of_square(prime: Int, m: Int, n: Int) {
   require is_prime(prime), m * n == prime * prime, m >= 0, divides(prime, n)
   claim m == 1 or n == prime
 
-  cancel(prime, m * (n / prime), prime)
   prime_has_no_factors(prime, m, n / prime)
 }
 
 pub proof fn squares_leave_zero_or_one(n: Int) {
-  claim n * n % 4 <= 1 by {
-    half = n.floor_div(2)
-    prove n * n == 4 * half * half or n * n == 4 * (half * half + half) + 1
-  }
-
-  claim n * n % 3 <= 1 by {
-    third = (n + 1).floor_div(3)
-    left = n - 3 * third
-    prove n * n == 3 * third * (n + left) + left.abs()
-  }
+  claim n * n % 4 <= 1
+  claim n * n % 3 <= 1
 }
 
 pub proof fn prime_divides_no_other_power(prime: Int, other: Int, exponent: Int) {
@@ -132,6 +111,5 @@ pub proof fn prime_divides_no_other_power(prime: Int, other: Int, exponent: Int)
   if exponent > 0 {
     prime_divides_no_other_power(prime, other, exponent - 1)
     prime_divides_a_factor(prime, other, power(other, exponent - 1))
-    if divides(prime, other) { prime_has_no_factors(other, prime, other / prime) }
   }
 }

@@ -19,21 +19,17 @@ pub proof fn b_grows_with_angle(trace: Int, x: Number, y: Number) {
     if x.a != y.a { theory.cancel(x.a - y.a, x.a + y.a + trace * x.b, 0) }
   }
 
-  claim if x.b < y.b { cross(x, y) > 0 } by { prove x.a + trace * x.b > y.a + trace * y.b }
+  claim if x.b < y.b { cross(x, y) > 0 }
 }
 
 pub proof fn later_sector_has_larger_angle(trace: Int, x: Number, y: Number) {
   require trace == 0 or trace == -1, x != zero(), y != zero()
   claim if sector_of(trace, x) < sector_of(trace, y) { has_smaller_angle(x, y) } by {
-    unfold sector_of(trace, x)
-    unfold sector_of(trace, y)
     if is_below_180(x) == is_below_180(y) {
       (up_x, up_y) = if is_below_180(x) { (x, y) } else { (negated(x), negated(y)) }
-      if up_x.a > 0 and up_y.a <= 0 {
-        edge_separates(up_x, up_y, 0)
-      } else {
-        edge_separates(up_x, up_y, 1)
-      }
+
+      // One of the sectors' edges lies between them.
+      edge_separates(up_x, up_y, if up_x.a > 0 and up_y.a <= 0 { 0 } else { 1 })
     }
   }
 
@@ -51,18 +47,12 @@ proof fn edge_separates(x: Number, y: Number, slope: Int) {
 pub proof fn turns_reach_sector(trace: Int, x: Number, count: Int, y: Number) {
   require trace == 0 or trace == -1, 0 <= count < unit_count(trace)
   require is_standard(trace, x), x != zero(), y == times(trace, x, turned_by(trace, one(), count))
-  claim sector_of(trace, y) == count by {
-    unfold turned_by(trace, one(), count) 7
-    unfold sector_of(trace, y)
-    cases count, trace == 0
-  }
+  claim sector_of(trace, y) == count by { unfold turned_by(trace, one(), count) 7 }
 }
 
 pub proof fn turning_keeps_cross(trace: Int, x: Number, y: Number, unit: Number) {
   require trace == 0 or trace == -1, norm(trace, unit) == 1
   claim cross(times(trace, x, unit), times(trace, y, unit)) == cross(x, y)
-
-  norm_divides_area(trace, unit, x, y, times(trace, x, unit), times(trace, y, unit))
 }
 
 // The standard number that turns into x.

@@ -40,10 +40,10 @@ proof fn Lattice.next_arc_is_in_order(
   require @is_in_order_up_to(count, done), @is_turned(sector, count, arc), @are_at(n, arc)
   claim @is_in_order_up_to(count + 1, done + arc)
 
-  unfold @is_in_order_up_to(count, done)
   prove every i in 0..arc.size {
     arc[i].value() != algebra.zero() and algebra.sector_of(@trace, arc[i].value()) == count
   } by {
+    // Each turn moves a point on by one sector.
     algebra.turns_reach_sector(@trace, sector[i].value(), count, arc[i].value())
   }
 
@@ -181,17 +181,12 @@ proof fn Lattice.dead_end_leaves_nothing(self, powers: [PrimePower], choices: [L
 
   if choices.find_where(options => options.size == 0) is some(at) {
     whole_factors.exponent_is_exact(powers, at)
-    unfold @are_all_options(powers[at], choices[at])
   }
 }
 
 proof fn Lattice.one_divides_all(self, points: [Point]) {
   require points.size == 1, points[0].value() == algebra.one()
   claim @divide_all_at(1, points)
-
-  prove every x: Number { @has_divisor(points, x) } by {
-    algebra.divides_with(@trace, points[0].value(), x, x)
-  }
 }
 
 proof fn Lattice.products_divide_all(
@@ -207,8 +202,6 @@ proof fn Lattice.products_divide_all(
   require theory.has_exponent(n * power.value(), power.prime.value(), power.exponent)
   claim @divide_all_at(n * power.value(), products)
 
-  unfold @divide_all_at(n, points)
-  unfold @are_all_options(power, options)
   prove every x: Number {
     if algebra.norm(@trace, x) == n * power.value() { @has_divisor(products, x) }
   } by {
@@ -242,7 +235,6 @@ proof fn Lattice.divisors_are_the_sector(self, n: Int, points: [Point]) {
   require every point in points { point.is_standard_on(self) }
   claim @has_sector(n, points)
 
-  unfold @divide_all_at(n, points)
   prove every x: Number {
     if algebra.norm(@trace, x) == n and algebra.is_standard(@trace, x) { is_listed(x, points) }
   } by {

@@ -44,20 +44,12 @@ pub proof fn floor_is_unique(n: Int, scale: Int, quotient: Int, remainder: Int) 
   claim n.floor_div(scale) == quotient and n.floor_mod(scale) == remainder
 }
 
-proof fn rounded_is_nearest(trace: Int, x: Number, scale: Int) {
-  require trace == 0 or trace == -1, scale > 0
-  claim is_nearest(trace, x, scale, rounded(trace, x, scale))
-}
-
 pub proof fn remainder_is_smaller(trace: Int, x: Number, divisor: Number) {
   require trace == 0 or trace == -1, divisor != zero()
   claim 0 <= norm(trace, remainder_of(trace, x, divisor)) < norm(trace, divisor)
   claim plus(times(trace, quotient_of(trace, x, divisor), divisor), remainder_of(trace, x, divisor))
     == x
 
-  unfold remainder_of(trace, x, divisor)
-  only_zero_has_no_size(trace, divisor)
-  rounded_is_nearest(trace, times(trace, x, conjugate(trace, divisor)), norm(trace, divisor))
   nearest_leaves_little(
     trace,
     x,
@@ -89,11 +81,11 @@ proof fn cell_is_nearest(trace: Int, x: Number, scale: Int, point: Number) {
     // The point is a sum of steps to two adjacent neighbors.
     (p, q) = (2 * x.a - x.b, 2 * x.b - x.a)
     if point.a * point.b <= 0 {
-      two_steps_are_bounded(p, -q, scale, point.a, -point.b)
+      two_steps_are_bounded(p, -q, scale, point.a, -point.b)  // They're 1 and -ω.
     } else if point.b * (point.a - point.b) >= 0 {
-      two_steps_are_bounded(p, p + q, scale, point.a - point.b, point.b)
+      two_steps_are_bounded(p, p + q, scale, point.a - point.b, point.b)  // They're 1 and 1 + ω.
     } else {
-      two_steps_are_bounded(q, p + q, scale, point.b - point.a, point.a)
+      two_steps_are_bounded(q, p + q, scale, point.b - point.a, point.a)  // They're ω and 1 + ω.
     }
   }
 }
@@ -101,10 +93,6 @@ proof fn cell_is_nearest(trace: Int, x: Number, scale: Int, point: Number) {
 proof fn two_steps_are_bounded(p: Int, q: Int, scale: Int, j: Int, k: Int) {
   require -scale <= p <= scale, -scale <= q <= scale, j * k >= 0
   claim p * j + q * k <= scale * (j * j + j * k + k * k)
-
-  product_is_bounded(p, scale, j)
-  product_is_bounded(q, scale, k)
-  mul_nonnegative(scale, j * k)
 }
 
 proof fn no_step_helps(trace: Int, left: Number, divisor: Number, step: Number, moved: Number) {
@@ -142,9 +130,7 @@ pub proof fn remainder_is_least(trace: Int, x: Number, divisor: Number) {
   spec left = norm(trace, remainder_of(trace, x, divisor))
 
   claim every other: Number { left <= norm(trace, minus(x, times(trace, other, divisor))) } by {
-    unfold remainder_of(trace, x, divisor)
     only_zero_has_no_size(trace, divisor)
-    rounded_is_nearest(trace, times(trace, x, conjugate(trace, divisor)), norm(trace, divisor))
     nearest_leaves_least(trace, x, divisor, quotient_of(trace, x, divisor), other)
   }
 }
@@ -168,7 +154,6 @@ proof fn multiples_keep_the_remainder(
   claim remainder_of(trace, x, divisor) == remainder_of(trace, y, divisor)
 
   mirrored = conjugate(trace, divisor)
-  only_zero_has_no_size(trace, divisor)
   rounding_shifts(
     trace,
     times(trace, y, mirrored),
@@ -176,8 +161,6 @@ proof fn multiples_keep_the_remainder(
     k,
     times(trace, x, mirrored),
   )
-  unfold remainder_of(trace, x, divisor)
-  unfold remainder_of(trace, y, divisor)
 }
 
 pub proof fn same_remainder(trace: Int, x: Number, y: Number, divisor: Number) {

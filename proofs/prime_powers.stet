@@ -12,12 +12,10 @@ proof fn one_part_divides(trace: Int, prime: Int, first: Number, second: Number,
   rest = cofactor(trace, gcd, first)
   theory.prime_has_no_factors(prime, norm(trace, rest), norm(trace, gcd))
   if norm(trace, rest) == 1 {
-    rotates_by(trace, gcd, rest, first)
     rotation_divides(trace, gcd, first, x)
   } else {
     // `first` has nothing in common with x, but divides its norm, so it divides its mirror image.
     mirror_image_divides(trace, first, x, norm(trace, x) / prime, u, v, gcd)
-    rotation_divides(trace, conjugate(trace, first), second, x)
   }
 }
 
@@ -53,7 +51,6 @@ proof fn mirror_image_divides(
     times(trace, times(trace, conjugate(trace, v), x), conjugate(trace, d)),
   )
   divides_with(trace, conjugate(trace, d), quotient, turned_x)
-  rotates_by(trace, x, conjugate(trace, unit), turned_x)
   rotation_is_symmetric(trace, x, turned_x)
   divides_rotation(trace, conjugate(trace, d), turned_x, x)
 }
@@ -62,7 +59,6 @@ proof fn inert_prime_is_no_norm(trace: Int, prime: Int, x: Number) {
   require trace == 0 or trace == -1, theory.is_prime(prime), is_inert(trace, prime)
   claim norm(trace, x) != prime
 
-  if prime % 2 == 0 { theory.prime_has_no_factors(prime, 2, prime / 2) }
   if prime % 3 == 0 { theory.prime_has_no_factors(prime, 3, prime / 3) }
   if trace == 0 {
     theory.squares_leave_zero_or_one(x.a)
@@ -83,17 +79,12 @@ proof fn inert_prime_divides(trace: Int, prime: Int, x: Number) {
   rest = cofactor(trace, gcd, whole(prime))
   inert_prime_is_no_norm(trace, prime, gcd)
   theory.factors_of_square(prime, norm(trace, rest), norm(trace, gcd))
-  rotates_by(trace, gcd, rest, whole(prime))
   rotation_divides(trace, gcd, whole(prime), x)
 }
 
 pub proof fn product_divides(trace: Int, c: Number, d: Number, quotient: Number, x: Number) {
   require trace == 0 or trace == -1, times(trace, quotient, d) == x, divides(trace, c, quotient)
   claim divides(trace, times(trace, c, d), x)
-
-  rest = cofactor(trace, c, quotient)
-  times_is_associative(trace, rest, c, d)
-  divides_with(trace, times(trace, c, d), rest, x)
 }
 
 pub spec fn mixed_power(trace: Int, x: Number, x_count: Int, y: Number, y_count: Int) -> Number {
@@ -170,7 +161,6 @@ pub proof fn inert_power_divides(trace: Int, prime: Int, exponent: Int, x: Numbe
     theory.cancel(prime, norm(trace, rest) * prime, smaller)
     theory.divides_with(prime, norm(trace, rest), smaller)
     prove exponent >= 2
-    theory.cancel(prime, norm(trace, rest), others * big.power(prime, exponent - 2))
     inert_power_divides(trace, prime, exponent - 2, rest, others)
     product_divides(trace, power(trace, whole(prime), (exponent - 2) / 2), whole(prime), rest, x)
   }

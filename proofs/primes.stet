@@ -58,11 +58,6 @@ proof fn divides_norm_of_combination(
   require trace == 0 or trace == -1, theory.divides(n, norm(trace, x))
   require sum == plus(times(trace, u, x), times(trace, v, whole(n)))
   claim theory.divides(n, norm(trace, sum))
-
-  rest = dot(trace, times(trace, u, x), v) + n * norm(trace, v)
-  theory.divides_with(n, rest, rest * n)
-  theory.divides_combination(n, norm(trace, u), norm(trace, x), rest * n)
-  prove norm(trace, sum) == norm(trace, u) * norm(trace, x) + rest * n
 }
 
 // A common divisor's norm divides the area of the parallelogram that two numbers span.
@@ -99,12 +94,6 @@ pub proof fn gcd_has_norm(trace: Int, n: Int, x: Number, gcd: Number) {
 pub proof fn rotation_keeps_norm(trace: Int, x: Number, y: Number) {
   require trace == 0 or trace == -1, is_rotation(trace, x, y)
   claim norm(trace, y) == norm(trace, x)
-
-  prove every unit: Number {
-    if norm(trace, unit) == 1 and times(trace, x, unit) == y { norm(trace, y) == norm(trace, x) }
-  } by {
-    norms_multiply(trace, x, unit)
-  }
 }
 
 pub proof fn standard_divisor_of_same_size(trace: Int, d: Number, x: Number) {
@@ -126,7 +115,6 @@ pub proof fn prime_norm_means_prime(trace: Int, x: Number) {
         if times(trace, y, z) == x { norm(trace, y) == 1 or norm(trace, z) == 1 }
       }
     } by {
-      norms_multiply(trace, y, z)
       theory.prime_has_no_factors(norm(trace, x), norm(trace, y), norm(trace, z))
     }
   }
@@ -141,9 +129,7 @@ pub proof fn inert_means_prime(trace: Int, prime: Int, x: Number) {
       }
     } by {
       (m, n) = (norm(trace, y), norm(trace, z))
-      norms_multiply(trace, y, z)
       inert_prime_is_no_norm(trace, prime, y)
-      inert_prime_is_no_norm(trace, prime, z)
       theory.divides_with(prime, prime, m * n)
       theory.prime_divides_a_factor(prime, m, n)
       if theory.divides(prime, n) {

@@ -28,8 +28,6 @@ pub proof fn index_of_point(width: Int, height: Int, point: Number) {
   require 0 <= point.a < width, 0 <= point.b < height
   claim 0 <= point.b * width + point.a < width * height
   claim block_point(width, point.b * width + point.a) == point
-
-  floor_is_unique(point.b * width + point.a, width, point.b, point.a)
 }
 
 // The modulus is `height` times `base`, and u·base.a + v·base.b is 1.
@@ -90,7 +88,6 @@ proof fn no_multiple_fits(trace: Int, modulus: Number, width: Int, height: Int, 
     small = times(trace, k, base)
     theory.small_multiple_is_zero(height, small.b)
     count = u * (k.a + trace * k.b) - v * k.b
-    prove small.a * (u * base.a + v * base.b) == count * norm(trace, base)
     prove gap.a == width * count
     theory.small_multiple_is_zero(width, count)
   }
@@ -105,7 +102,6 @@ proof fn block_points_differ(trace: Int, modulus: Number, width: Int, height: In
 
   claim remainder_of(trace, x, modulus) != remainder_of(trace, y, modulus)
 
-  prove x != y and 0 <= x.b < height and 0 <= y.b < height
   same_remainder(trace, x, y, modulus)
   prove every k: Number { times(trace, k, modulus) != minus(x, y) } by {
     no_multiple_fits(trace, modulus, width, height, k)
@@ -132,7 +128,6 @@ pub proof fn block_has_each_remainder(trace: Int, modulus: Number, width: Int, h
   prove every x: Number { listed.has(remainder_of(trace, x, modulus)) } by {
     point = reduced(trace, modulus, width, height, x)
     index_of_point(width, height, point)
-    prove listed[point.b * width + point.a] == remainder_of(trace, x, modulus)
   }
 }
 
@@ -143,6 +138,5 @@ proof fn remainder_is_settled(trace: Int, x: Number, modulus: Number) {
 
   claim remainder_of(trace, left, modulus) == left
 
-  unfold remainder_of(trace, x, modulus)
   multiples_keep_the_remainder(trace, x, left, modulus, quotient_of(trace, x, modulus))
 }

@@ -32,8 +32,5 @@ pub proof fn norm_of_power(trace: Int, x: Number, exponent: Int) {
   require trace == 0 or trace == -1, exponent >= 0
   claim norm(trace, power(trace, x, exponent)) == big.power(norm(trace, x), exponent)
 
-  if exponent > 0 {
-    norm_of_power(trace, x, exponent - 1)
-    norms_multiply(trace, power(trace, x, exponent - 1), x)
-  }
+  if exponent > 0 { norm_of_power(trace, x, exponent - 1) }
 }

@@ -18,13 +18,7 @@ proof fn one_more_power(n: Int, powers: [PrimePower], before: Int, power: PrimeP
   claim is_partly_factored(n, powers + [power], rest) and theory.divides(power.prime.value(), n)
 
   prime = power.prime.value()
-  unfold is_partly_factored(n, powers, before)
   theory.divides_with(prime, big.power(prime, power.exponent - 1) * rest, before)
-  theory.divides_multiple(prime, product(powers), before)
-  prove product(powers + [power]) * rest == n
-  prove every earlier in powers { not theory.divides(earlier.prime.value(), rest) } by {
-    theory.divides_multiple(earlier.prime.value(), power.value(), rest)
-  }
 }
 
 proof fn product_without(powers: [PrimePower], at: Int) {
@@ -34,7 +28,6 @@ proof fn product_without(powers: [PrimePower], at: Int) {
   if at < powers.size - 1 {
     front = powers[..powers.size - 1]
     product_without(front, at)
-    prove powers.without(at) == front.without(at) + [powers[powers.size - 1]]
   }
 }
 
@@ -43,9 +36,7 @@ proof fn order_keeps_the_product(powers: [PrimePower], others: [PrimePower]) {
   decreases powers.size
   claim product(powers) == product(others)
 
-  permutation_size(powers, others)
   if powers.last() is some(last) {
-    prove others.has(last)
     if others.find(last) is some(at) {
       product_without(others, at)
       order_keeps_the_product(powers[..powers.size - 1], others.without(at))
@@ -72,5 +63,4 @@ pub proof fn exponent_is_exact(powers: [PrimePower], at: Int) {
 
   product_without(powers, at)
   other_prime_divides_no_product(powers[at].prime.value(), powers.without(at))
-  theory.divides_with(powers[at].value(), product(powers.without(at)), product(powers))
 }

@@ -50,3 +50,17 @@ test "the Mersenne primes are found" {
     primes_below(128).filter(e => is_prime(nat(1).shl(Size(e)).checked_sub(nat(1)) else never))
   expect exponents == [2, 3, 5, 7, 13, 17, 19, 31, 61, 89, 107, 127]
 }
+
+// Returns how far each prime within 400 of the number is from it.
+fn prime_offsets(center: Nat) -> List<Int> {
+  offsets = List.filled_by(800, at => at - 400)
+  offsets.filter(offset => is_prime(center.to_integer().add_int(offset).magnitude))
+}
+
+// The proofs about factors and circles rest on `is_prime`. These answers are sympy's.
+expect prime_offsets(nat(2).pow(64)) == [
+  -363, -353, -323, -279, -257, -189, -179, -95, -83, -59, 13, 37, 51, 81, 93, 141, 307, 331, 393,
+]
+
+expect prime_offsets(nat(2).pow(128)) == [-357, -275, -237, -233, -173, -159, 51, 81, 165, 273, 385]
+expect prime_offsets(nat(10).pow(100)) == [267]

@@ -47,19 +47,34 @@ Combining points of different lattices is a mistake, and panics.
 `factor`, `points_at` and `two_squares` have to factor a whole number, and the time for that depends on its second largest prime factor. A pair of Ints typically takes a millisecond, and the hardest take a few seconds. Two prime factors of 25 digits take some ten seconds, and much larger ones are out of reach, so limit the size of any input from outside. A circle of a million points takes about a second.
 
 ## What's proved
-- `add`, `sub`, `neg`, `mul`, `conjugate` and `norm` are exact at any size.
-- Division fails only for a divisor of zero. Otherwise the quotient times the divisor, plus the remainder, is the original. The remainder's norm is less than the divisor's, and at most a half (square) or a third (triangular) of it.
-- A standard representative is a rotation of its point, and two points share one exactly when one is a rotation of the other.
+These hold for numbers of any size:
+- `add`, `sub`, `neg`, `mul`, `pow`, `conjugate` and `norm` are exact. They never overflow or panic on points of one lattice, and nor do `standard`, `div_rem`, `divides` and `gcd`, given enough memory and stack.
+- Division fails only for a divisor of zero. Otherwise the quotient times the divisor, plus the remainder, is the original, and no other quotient leaves less. The remainder's norm is less than the divisor's, and at most a half (square) or a third (triangular) of it. Two points leave the same remainder exactly when they differ by a multiple of the divisor.
+- A standard representative is a rotation of its point, and two points share one exactly when one is a rotation of the other. `rotations` and `units` list each turn of a whole circle, in order.
 - `divides` is true exactly for multiples. A gcd divides both points, and every common divisor divides it.
-- The factors and the unit that `factor` returns multiply back to exactly the original. That the unit is at distance 1 is checked on every call.
+- The factors and the unit that `factor` returns multiply back to exactly the original. The factors are standard, distinct, and in order of norm and then of angle.
+- Every point from `points_at` has the norm that you asked for. They're counterclockwise from the positive real axis, and none is repeated. Every pair from `two_squares` adds up and has 0 ≤ a ≤ b, and the pairs are in order with none repeated. The same goes for the `_big` forms, here and below.
 
-The proofs cover calls that return, and rely on the claims of Stet's `big` package.
+These are proved for a norm n **provided that the test for ordinary primes accepts no composite divisor of n**. That test is itself only tested.
+- `points_at` and `two_squares` leave nothing out.
+- Each factor that `factor` lists is prime, and so is each point that `is_prime` accepts.
+
+This is proved **provided that Stet's `big` package gets the gcd of the modulus's two coordinates right**. That gcd is only tested, there and here.
+- `remainders` yields every remainder that dividing by the modulus can leave, exactly once, and nothing else. There are as many as its norm.
+
+### Where the proofs stop
+They rely on the claims of `big` and of Stet's standard library, and they cover calls that return. `pow`, `standard` and `gcd` are also proved to end, so they return unless memory or stack runs out. That's all that the rule about sharing a standard takes for granted of `standard`. Nothing proves that `factor`, `is_prime`, `points_at`, `two_squares` or `remainders` ends, or that it doesn't panic.
+
+## What's checked on every call
+A failed check panics.
+- What's left after `factor` has taken out its primes is a unit, so that no factor was missed.
+- Each large factor that a search finds does divide its number.
+- The gcd of a point's coordinates divides its norm, in `factor` and `remainders`.
 
 ## What's only tested
-These are compared with searches and a plain model on small numbers, and tried on large ones:
-- The quotient is the nearest one, and points that differ by a multiple of the divisor leave the same remainder.
-- `factor` misses no factor, and those that it lists are prime, distinct, standard and in order.
-- `remainders`, `points_at` and `two_squares` list everything that they should, once, and nothing else.
-- `is_prime`, `pow`, `rotations`, `units` and printing.
+These are compared with searches and a plain model on small numbers. On large ones they're compared with primes that another program found, and with a formula for the number of points on a circle.
+- The test for ordinary primes, which is Baillie-PSW. That method is known to be right below 2⁶⁴. Above that, no number is known to fool it, but that isn't a theorem.
+- `is_prime` accepts every prime.
+- The searches for factors find one, so that `factor`, `points_at` and `two_squares` give an answer.
 
-Primes are recognized by the Baillie-PSW test. It's known to be right below 2⁶⁴. Above that, no number is known to fool it, but that isn't a theorem.
+Smaller tests cover which quotient wins a tie, that `remainders` starts with zero, that every operation on two points refuses different lattices, `to_ints` and printing.

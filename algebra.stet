@@ -5,7 +5,9 @@ part proofs/rotation
 part proofs/division
 part proofs/divisors
 part proofs/remainders
-part proofs/primes, proofs/prime_powers, proofs/angles
+part proofs/primes
+part proofs/prime_powers
+part proofs/angles
 
 import big
 import ./integers/theory

@@ -97,3 +97,7 @@ test "a large ordinary prime has two factors if it splits, and otherwise one" {
     expect factored.factors.size == if splits { 2 } else { 1 }
   }
 }
+
+test "the cube of a large prime factors" {
+  expect_round_trip([(known_primes(:square)[3], 3)])  // The prime's norm has 51 digits.
+}

@@ -129,3 +129,8 @@ test "the circle for a product of many primes is complete and in order" (
   for at, prime in primes { powers.push((prime, exponents[at])) }
   expect_whole_circle(lattice, powers)
 }
+
+test "the circle for any power of one large prime is complete and in order" {
+  prime = ordinary_primes(each(1, 5, 7, 11))[2]
+  expect_whole_circle(each(Lattice.all), [(prime, Size(each(1..=15)))])
+}

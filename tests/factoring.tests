@@ -101,3 +101,15 @@ test "a large ordinary prime has two factors if it splits, and otherwise one" {
 test "the cube of a large prime factors" {
   expect_round_trip([(known_primes(:square)[3], 3)])  // The prime's norm has 51 digits.
 }
+
+type Which = Int where 0 <= it < 5
+type Exponent = Int where 1 <= it <= 50
+
+// No search could find the larger of these primes, so this only ends if none is needed.
+test "any power of one prime factors, however large the prime is" (
+  lattice: Lattice,
+  which: Which,
+  exponent: Exponent,
+) {
+  expect_round_trip([(known_primes(lattice)[which], exponent)])
+}

@@ -44,7 +44,7 @@ demo/main.stet is a longer tour, which ends by drawing a tiling. Build it with `
 Combining points of different lattices is a mistake, and panics.
 
 ## Speed
-`factor`, `points_at` and `two_squares` have to factor a whole number, and the time for that depends on its second largest prime factor. A pair of Ints typically takes a millisecond, and the hardest take a few seconds. Two prime factors of 25 digits take some ten seconds, and much larger ones are out of reach, so limit the size of any input from outside. A circle of a million points takes about a second.
+`factor`, `points_at` and `two_squares` have to factor a whole number, and the time for that depends on its second largest prime factor, not counting repeats. A pair of Ints typically takes a millisecond, and the hardest take a few seconds. Two prime factors of 25 digits take some ten seconds, and much larger ones are out of reach, so limit the size of any input from outside. A circle of a million points takes about a second.
 
 ## What's proved
 These hold for numbers of any size:

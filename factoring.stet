@@ -28,7 +28,7 @@ pub spec fn is_listed_before(x: Point, y: Point) -> Bool {
 }
 
 // Factors the point into primes. A unit has none. The time depends on the second largest prime
-// factor of the norm, and grows quickly with it.
+// factor of the norm, not counting repeats, and grows quickly with it.
 pub fn Point.factor(self) -> Factorization fails ZeroHasNoFactorization {
   spec trace = @lattice.trace
 

@@ -4,9 +4,10 @@ part proofs/factors
 
 import big { Nat }
 import ./curves
-import ./naturals { exact_quotient, exact_sqrt, nat }
+import ./naturals { exact_quotient, nat }
 import ./primality { is_prime, is_reliable_for, small_primes }
 import ./rho
+import ./roots
 import ./theory
 
 pub data PrimePower { prime: Nat, exponent: Size }
@@ -81,16 +82,20 @@ fn divide_out(edit n: Nat, prime: Nat) -> PrimePower? {
   if exponent > 0 { PrimePower { prime, exponent } } else { none }
 }
 
-// Returns a prime factor of a number that's either prime, or odd and above 1.
+// Returns a prime factor of a number above 1 that's either prime, or has no factor below the trial
+// limit.
 fn any_prime_factor(n: Nat) -> Nat {
   claim is_prime(result) returns _ and is_prime(result)
 
   var factor = n
-  while not is_prime(factor) {
-    // Squares are common here, as squared distances, and their roots may be too large to search
-    // for.
-    factor = exact_sqrt(factor) else rho.find_divisor(factor) else curves.find_divisor(factor)
+  loop {
+    // A root is found far sooner than a long power can be tested.
+    if roots.find_root(factor) is some(root) {
+      factor = root
+    } else if is_prime(factor) {
+      return factor
+    } else {
+      factor = rho.find_divisor(factor) else curves.find_divisor(factor)
+    }
   }
-
-  factor
 }

@@ -113,3 +113,10 @@ test "any power of one prime factors, however large the prime is" (
 ) {
   expect_round_trip([(known_primes(lattice)[which], exponent)])
 }
+
+// Its norm has 5,100 digits, and no prime factor above a million.
+test "the product of k + i for k up to 1,000 factors" {
+  var point = gaussian(1, 0)
+  for k in 1..=1000 { point = point.mul(gaussian(k, 1)) }
+  expect_factors_of(point, point.factor())
+}

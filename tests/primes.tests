@@ -54,3 +54,7 @@ test "composites that fool Miller-Rabin aren't prime, as whole numbers or as nor
   expect_verdict(gaussian(1 << 32, 1), false)
   expect_verdict(eisenstein(2_101_973_076_559, 1_108_657_620_684), false)
 }
+
+test "a long multiple of 3 is seen not to be prime" {
+  expect not Point { lattice: :square, a: integer("3").pow(20_000), b: integer("6") }.is_prime()
+}

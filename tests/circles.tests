@@ -134,3 +134,12 @@ test "the circle for any power of one large prime is complete and in order" {
   prime = ordinary_primes(each(1, 5, 7, 11))[2]
   expect_whole_circle(each(Lattice.all), [(prime, Size(each(1..=15)))])
 }
+
+test "a long number whose many primes are all small has its two squares" {
+  var root = integer("1")
+  for n in 1003..20_000 by 4 {
+    if gaussian(n, 0).is_prime() { root = root.mul_int(n) }
+  }
+
+  expect two_squares_big(root.mul(root).mul_int(5)) == [(root, root.mul_int(2))]
+}

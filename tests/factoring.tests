@@ -1,5 +1,6 @@
 import big { Integer }
 import plane { Factor, Factorization, Lattice, Point, ZeroHasNoFactorization, eisenstein, gaussian }
+import random
 import ./known { known_primes, ordinary_primes, whole }
 import ./model { grid, is_counterclockwise, spot }
 
@@ -118,5 +119,20 @@ test "any power of one prime factors, however large the prime is" (
 test "the product of k + i for k up to 1,000 factors" {
   var point = gaussian(1, 0)
   for k in 1..=1000 { point = point.mul(gaussian(k, 1)) }
+  expect_factors_of(point, point.factor())
+}
+
+// Each product's norm has thousands of digits. A test's limit on steps leaves room to find the
+// factors, but not to test or search the whole number again for each of them.
+test "a long product of small points factors, whatever their size and however they repeat" {
+  lattice = each(Lattice.all)
+  (count, reach, exponent) =
+    each((1000, 100, 1), (400, 3000, 1), (100, 300_000, 1), (40, 1000, 25), (3, 100, 2000))
+  var rng = random.new(each(1, 2)), point = lattice.point(1, 0)
+  for _ in 0..count {
+    factor = lattice.point(1 + rng.below(reach), rng.below(reach))
+    point = point.mul(factor.pow(Size(exponent + rng.below(2))))
+  }
+
   expect_factors_of(point, point.factor())
 }

@@ -58,3 +58,10 @@ test "composites that fool Miller-Rabin aren't prime, as whole numbers or as nor
 test "a long multiple of 3 is seen not to be prime" {
   expect not Point { lattice: :square, a: integer("3").pow(20_000), b: integer("6") }.is_prime()
 }
+
+// A full prime test of one of these would exceed a test's limit on steps.
+test "a long multiple of any small point is seen not to be prime" (lattice: Lattice, a: i8, b: i8) {
+  small = lattice.point(a % 18, b % 18)  // Its norm is below 1,000.
+  long = Point { lattice, a: integer("1").shl(30_000), b: integer("1") }
+  if not small.is_unit() { expect not small.mul(long).is_prime() }
+}

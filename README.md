@@ -68,7 +68,7 @@ They rely on the claims of `big` and of Stet's standard library, and they cover 
 ## What's checked on every call
 A failed check panics.
 - What's left after `factor` has taken out its primes is a unit, so that no factor was missed.
-- Each large factor that a search finds does divide its number.
+- Each large factor that a search finds does divide its number, and the searches drop none.
 - The gcd of a point's coordinates divides its norm, in `factor` and `remainders`.
 
 ## What's only tested

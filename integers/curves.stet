@@ -6,8 +6,9 @@
 
 import big { Nat }
 import ./modular { Modulus, Residue }
-import ./naturals { nat }
-import ./primality { primes_below }
+import ./naturals { nat, without_primes_of }
+import ./primality { is_prime, primes_below }
+import ./roots { find_root }
 
 // These only affect the speed.
 const first_bound = 500
@@ -20,17 +21,24 @@ type Curve { numerator: Residue, denominator: Residue }
 // A point on a curve, known only by its coordinate x / z.
 type CurvePoint { x: Residue, z: Residue }
 
-// Returns a divisor of an odd composite number, other than 1 and the number itself. The number
-// mustn't be a square or have tiny factors, since a curve tends to find all of such a number at
-// once.
-pub fn find_divisor(n: Nat) -> Nat {
-  var ring = Modulus.new(n), seed = 6, bound = first_bound
+// Splits a composite number into smaller parts, which share no factor, and between them have just
+// its primes. The number mustn't be a square or have tiny factors, since a curve tends to find all
+// of such a number at once.
+pub fn split(n: Nat) -> List<Nat> {
+  var ring = Modulus.new(n), seed = 6, bound = first_bound, parts = List<Nat>()
   loop {
     primes = primes_below(Size(bound * second_stage_ratio))
     for _ in 0..bound.isqrt() / 3 {
       divisor = try_curve(edit ring, seed, primes, bound)
-      if divisor != nat(1) and divisor != n { return divisor }
       seed += 1
+      if divisor == nat(1) or divisor == n { continue }
+
+      // The curves so far have missed the other factors, so the search carries on from here.
+      rest = without_primes_of(ring.n, divisor)
+      parts.push(divisor)
+      if rest == nat(1) { return parts }
+      if find_root(rest) is not none or is_prime(rest) { return parts + [rest] }
+      ring = Modulus.new(rest)
     }
 
     bound *= 2

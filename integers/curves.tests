@@ -31,6 +31,6 @@ test "the second stage notices each prime that takes the point to infinity" {
 
 test "a divisor is found" {
   (p, q) = (nat(999_999_999_989), nat(1_000_000_000_039))
-  expect [p, q].has(find_divisor(p.mul(q)))
-  expect [p, p.mul(p)].has(find_divisor(p.pow(3)))
+  expect split(p.mul(q)) == [p, q] or split(p.mul(q)) == [q, p]
+  expect split(p.pow(3)) == [p] or split(p.pow(3)) == [p.mul(p)]
 }

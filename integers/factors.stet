@@ -46,12 +46,13 @@ pub fn prime_powers(n: Nat) -> List<PrimePower> {
     if divide_out(edit rest, nat(prime)) is some(power) { powers.push(power) }
   }
 
+  var parts: List<Nat> = [rest]
   while rest != nat(1) {
     invariant is_partly_factored(n.value(), powers, rest.value())
     invariant if is_reliable_for(n.value()) { are_prime(powers) }
 
     spec before = rest.value()
-    prime = any_prime_factor(rest)
+    prime = take_prime(edit parts)
     power = divide_out(edit rest, prime) else panic("a factor divides its number")
     proof one_more_power(n.value(), powers, before, power, rest.value())
     powers.push(power)
@@ -82,20 +83,24 @@ fn divide_out(edit n: Nat, prime: Nat) -> PrimePower? {
   if exponent > 0 { PrimePower { prime, exponent } } else { none }
 }
 
-// Returns a prime factor of a number above 1 that's either prime, or has no factor below the trial
-// limit.
-fn any_prime_factor(n: Nat) -> Nat {
+// Splits the parts until one is prime, and removes that one. The others are kept for the next call,
+// so that no search is repeated. The parts share no factor, and each is either prime, or above 1
+// with no factor below the trial limit.
+fn take_prime(edit parts: List<Nat>) -> Nat {
   claim is_prime(result) returns _ and is_prime(result)
 
-  var factor = n
   loop {
-    // A root is found far sooner than a long power can be tested.
-    if roots.find_root(factor) is some(root) {
-      factor = root
-    } else if is_prime(factor) {
-      return factor
+    number = parts.pop() else panic("each prime that's left is in one of the parts")
+
+    // The prime test is slow on a long number, so whatever costs less comes before it.
+    if roots.find_root(number) is some(root) {
+      parts.push(root)
+    } else if rho.split_quickly(number) is some(smaller) {
+      parts.append(smaller)
+    } else if is_prime(number) {
+      return number
     } else {
-      factor = rho.find_divisor(factor) else curves.find_divisor(factor)
+      parts.append(rho.split(number) else curves.split(number))
     }
   }
 }

@@ -1,3 +1,4 @@
+import random
 import ./primality
 
 fn by_trial(n: Int) -> List<PrimePower> {
@@ -45,3 +46,27 @@ expect factored("383123885216472214589586755549637256619304505646776321")
 
 expect factored("340282366920938463463374607431768211457")
   == "59649589127497217^1 5704689200685129054721^1"
+
+fn next_prime(start: Int) -> Nat {
+  var n = start
+  while not is_prime(nat(n)) { n += 1 }
+  nat(n)
+}
+
+// A search may meet several primes at once, or just part of a prime's power.
+test "a product of known powers comes apart, whichever search finds each prime" {
+  var rng = random.new(each(0..60)), expected = List<PrimePower>(), n = nat(1), start = 1000
+  gap = 10.pow(1 + rng.below(10))
+  for _ in 0..2 + rng.below(6) {
+    power = PrimePower {
+      prime: next_prime(start + rng.below(gap)),
+      exponent: Size(1 + rng.below(4)),
+    }
+
+    start = Int(power.prime.to_u64() else never) + 1
+    n = n.mul(power.prime.pow(power.exponent))
+    expected.push(power)
+  }
+
+  expect prime_powers(n) == expected
+}

@@ -26,7 +26,10 @@ pub fn Modulus.residue(self, x: Int) -> Residue {
 }
 
 // Returns the greatest common divisor of x and the modulus.
-pub fn Modulus.common_factor(self, x: Residue) -> Nat { Nat.from_limbs(x.words).gcd(@n) }
+pub fn Modulus.common_factor(self, x: Residue) -> Nat { x.gcd(@n) }
+
+// The same for a divisor of the modulus.
+pub fn Residue.gcd(self, divisor: Nat) -> Nat { Nat.from_limbs(@words).gcd(divisor) }
 
 pub fn Modulus.add(edit self, take x: Residue, y: Residue) -> Residue {
   carry = add_words(edit x.words, y.words)

@@ -37,3 +37,16 @@ pub fn exact_quotient(n: Nat, divisor: Nat) -> Nat? {
   division = try n.div_rem(divisor)
   if division.remainder.is_zero() { division.quotient } else { none }
 }
+
+// Returns what's left of a positive n without any of the primes that divide `other`.
+pub fn without_primes_of(take n: Nat, other: Nat) -> Nat {
+  var common = n.gcd(other), rest = n
+  while common != nat(1) {
+    rest = exact_quotient(rest, common) else panic("a gcd divides its numbers")
+
+    // Squaring takes out a high power in a few passes.
+    common = rest.gcd(common.mul(common))
+  }
+
+  rest
+}

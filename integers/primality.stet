@@ -9,6 +9,14 @@ pub const trial_limit = 1000
 
 pub const small_primes: List<Int> = primes_below(trial_limit)
 
+const small_primes_product: Nat = product_of(small_primes)
+
+fn product_of(factors: [Int]) -> Nat {
+  var product = nat(1)
+  for factor in factors { product = product.mul(nat(factor)) }
+  product
+}
+
 pub proof fn small_primes_are_prime() {
   claim every prime in small_primes { theory.is_prime(prime) }
 }
@@ -50,7 +58,8 @@ pub fn is_prime(n: Nat) -> Bool {
     return small >= 2 and small_primes.all(prime => prime * prime > small or small % prime != 0)
   }
 
-  n.is_odd() and passes_miller_rabin(n) and exact_sqrt(n) is none and passes_lucas(n)
+  if n.gcd(small_primes_product) != nat(1) { return false }
+  passes_miller_rabin(n) and exact_sqrt(n) is none and passes_lucas(n)
 }
 
 // The strong test to base 2, for an odd n above 2.

@@ -4,6 +4,7 @@
 - **Which pair is which Eisenstein integer?** The spec doesn't name a basis. (a, b) is a + bω with ω at 120°, as in most textbooks, and not the 60° basis of many hex grids.
 - **Do 3² + 4² and (-4)² + 3² count as two ways to write 25?** `two_squares` lists them once, and `points_at` lists every order and sign.
 - **How large can a number be?** The spec gives no limit, so there is none. Factoring a large enough number takes longer than anyone will wait.
+- **Should an empty circle be answered without factoring?** The spec gets the points from the factors, so `points_at` and `two_squares` factor n completely first. For 3 times two primes of 40 digits they never finish, though the single 3 already rules out every point on the square lattice. Stopping at such a prime would answer many large numbers at once, but not all.
 
 ## Rules that must always hold
 1. The quotient times the divisor, plus the remainder, is the value that I divided, and the remainder is smaller than the divisor.

@@ -46,6 +46,8 @@ Combining points of different lattices is a mistake, and panics.
 ## Speed
 `factor`, `points_at` and `two_squares` have to factor a whole number, and the time for that depends on its second largest prime factor, not counting repeats. A pair of Ints typically takes a millisecond, and the hardest take a few seconds. Two prime factors of 25 digits take some ten seconds, and much larger ones are out of reach, so limit the size of any input from outside. A circle of a million points takes about a second.
 
+A number's length starts to matter at thousands of digits. Factoring 10000!, which has 35,660 digits, takes a second or two. `is_prime` takes some six seconds for a prime of 6,000 digits, and `gcd` two seconds for coordinates of 10,000. Those times grow much faster than the length.
+
 ## What's proved
 These hold for numbers of any size:
 - `add`, `sub`, `neg`, `mul`, `pow`, `conjugate` and `norm` are exact. They never overflow or panic on points of one lattice, and nor do `standard`, `div_rem`, `divides` and `gcd`, given enough memory and stack.
@@ -75,6 +77,6 @@ A failed check panics.
 These are compared with searches and a plain model on small numbers. On large ones they're compared with primes that another program found, and with a formula for the number of points on a circle.
 - The test for ordinary primes, which is Baillie-PSW. That method is known to be right below 2⁶⁴. Above that, no number is known to fool it, but that isn't a theorem.
 - `is_prime` accepts every prime.
-- The searches for factors find one, so that `factor`, `points_at` and `two_squares` give an answer.
+- The searches for factors find one, so that `factor`, `points_at` and `two_squares` give an answer. That includes powers of a large prime, and long products of small ones.
 
 Smaller tests cover which quotient wins a tie, that `remainders` starts with zero, that every operation on two points refuses different lattices, `to_ints` and printing.

@@ -1,10 +1,7 @@
 # Notes
 
 ## Open questions about the spec
-- **Which pair is which Eisenstein integer?** The spec doesn't name a basis. (a, b) is a + bω with ω at 120°, as in most textbooks, and not the 60° basis of many hex grids.
-- **Do 3² + 4² and (-4)² + 3² count as two ways to write 25?** `two_squares` lists them once, and `points_at` lists every order and sign.
-- **How large can a number be?** The spec gives no limit, so there is none. Factoring a large enough number takes longer than anyone will wait.
-- **Should an empty circle be answered without factoring?** The spec gets the points from the factors, so `points_at` and `two_squares` factor n completely first. For 3 times two primes of 40 digits they never finish, though the single 3 already rules out every point on the square lattice. Stopping at such a prime would answer many large numbers at once, but not all.
+- **Which comes first, a modulus of zero or mixed lattices?** A modulus of zero fails before anything else is judged, and mixing lattices panics as it does in a division. A call with both mistakes panics, since that's what dividing by the other lattice's zero does.
 
 ## Rules that must always hold
 1. The quotient times the divisor, plus the remainder, is the value that I divided, and the remainder is smaller than the divisor.
@@ -14,7 +11,21 @@
 5. The remainders modulo a value have each possible remainder exactly once.
 6. The points at a squared distance are all at that distance, and none is missing or repeated. The same goes for the ways to write a number as two squares.
 7. No answer overflows or is rounded, however large my numbers are.
+8. A point meets all my conditions exactly when it's the solution plus a multiple of the period. I'm told that there's no solution only when no point meets them.
+9. Two points share a label exactly when they differ by a multiple of the modulus.
 
 ## Other rules
+- The pair (a, b) on the triangular lattice is a + bω, with ω at 120°.
+- Two squares are listed once, whatever their order and signs.
+- There's no limit on size or effort.
+- A circle may take as long as factoring its number, even if it's empty.
 - When two quotients are equally near, the one with the smaller b wins, and then the one with the smaller a. So in a tie, dividing by a rotation of the divisor can leave a different remainder of the same size.
-- The order of `remainders` is fixed and starts with zero, but has no other meaning.
+- The order of `remainders` is fixed and starts with zero. A point's label is the position of its remainder in that list, counting from zero. A label that's negative, or not below the modulus's norm, has no remainder.
+- A remainder modulo m is one that dividing by m itself can leave, and not by its standard representative. So the inverse of 1 is 1 modulo 2, and -1 modulo -2.
+- A condition a·x ≡ b (mod m) can have any a, even zero, and moduli may share factors. The period is a standard representative, and the solution is a remainder modulo the period. Every point meets an empty list.
+- The inverse of x is the remainder y for which x·y ≡ 1. If there's none, the failure gives the gcd of x and the modulus. Modulo a unit, every point's inverse is zero.
+- A power modulo m is a remainder. A negative exponent means that power of the inverse, and fails as the inverse does. The exponent zero gives the remainder of 1, whatever x is.
+- In the combination s·x + t·y = gcd, s is the solution of the condition x·s ≡ gcd (mod y). If y is zero then t is zero, and if both are zero then s is too.
+- A least common multiple is a standard representative, and is zero if either point is.
+- A modulus of zero fails as dividing by zero does, even in a list whose other conditions can't be met. That's a different outcome from having no solution, no inverse or no such label.
+- Solving, inverses, powers, combinations, common multiples and labels each take under a second on coordinates and exponents of 300 digits, even if the modulus is too hard to factor. So does a list of 200 conditions with three-digit coordinates.

@@ -82,6 +82,22 @@ pub proof fn congruent_points_share_a_remainder(x: Point, y: Point, divisor: Poi
   }
 }
 
+// Returns the remainder, where the modulus is known not to be zero.
+fn Point.reduce(self, modulus: Point) -> Point {
+  division = @div_rem(modulus) catch DivisionByZero(_) { panic("the modulus isn't zero") }
+  division.remainder
+}
+
+// Returns the quotient, or none if this point isn't a multiple of the divisor. Zero over zero is
+// zero.
+fn Point.div_exact(self, divisor: Point) -> Point? {
+  division = @div_rem(divisor) catch DivisionByZero(_) {
+    return if @is_zero() { self } else { none }
+  }
+
+  if division.remainder.is_zero() { division.quotient } else { none }
+}
+
 // Returns the lattice point that's nearest to self / scale.
 fn Point.div_nearest(self, scale: Integer) -> Point {
   proved require scale.value() > 0

@@ -59,3 +59,18 @@ pub fn Point.gcd(self, other: Point) -> Point {
   proof algebra.euclid_end(trace, x.value(), gcd.value())
   gcd
 }
+
+// Returns a rotation of the gcd, and a multiplier s for which s·self ≡ that rotation, modulo the
+// modulus. This is the extended form of `gcd`'s loop, which would be slower if it kept track of s.
+fn Point.gcd_as_multiple(self, modulus: Point) -> (Point, Point) {
+  var x = self, y = modulus
+  var for_x = @lattice.point(1, 0), for_y = @lattice.point(0, 0)
+  while not y.is_zero() {
+    division = x.div_rem(y) catch DivisionByZero(_) { panic("the loop has ruled out zero") }
+    for_remainder = for_x.sub(division.quotient.mul(for_y))
+    x = replace(edit y, division.remainder)
+    for_x = replace(edit for_y, for_remainder)
+  }
+
+  (x, for_x)
+}

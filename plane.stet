@@ -8,6 +8,7 @@ part rotation
 part division
 part divisors
 part remainders
+part conditions
 part primes
 part factoring
 part circles

@@ -1,4 +1,4 @@
-import plane { Lattice, Point }
+import plane { Condition, Lattice, Point }
 import sim
 import tasks
 
@@ -26,6 +26,24 @@ test "combining points of different lattices panics, even if one is zero" {
 
   sim.allow_panics(1)
   expect tasks.isolated(() => operation.run(x, other.point(a, b))) fails tasks.StopReport {
+    reason: :panic,
+    ..,
+  }
+}
+
+test "a point of another lattice in a condition panics, even after one that settles the answer" {
+  (lattice, other) = each((Lattice.square, Lattice.triangular), (:triangular, :square))
+  (zero, one, stray) = (lattice.point(0, 0), lattice.point(1, 0), other.point(1, 0))
+  first = Condition { coefficient: zero, target: one, modulus: lattice.point(each(0, 1, 2), 0) }
+  second = each(
+    Condition { coefficient: stray, target: one, modulus: one },
+    Condition { coefficient: one, target: stray, modulus: one },
+    Condition { coefficient: one, target: one, modulus: stray },
+    Condition { coefficient: stray, target: stray, modulus: stray },
+  )
+
+  sim.allow_panics(1)
+  expect tasks.isolated(() => lattice.solve([first, second])) fails tasks.StopReport {
     reason: :panic,
     ..,
   }

@@ -69,3 +69,7 @@ pub fn Pair.on(self, lattice: Lattice) -> Point {
 // Whether the shorter turn from x to y is counterclockwise, by the sign of their cross product.
 // This works at any size.
 pub fn is_counterclockwise(x: Point, y: Point) -> Bool { x.a.mul(y.b).compare(x.b.mul(y.a)) > 0 }
+
+pub fn Spot.is_congruent(self, other: Spot, modulus: Spot) -> Bool {
+  modulus.divides(@minus(other))
+}

@@ -9,6 +9,7 @@ part division
 part divisors
 part remainders
 part conditions
+part modular
 part primes
 part factoring
 part circles

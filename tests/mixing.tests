@@ -2,7 +2,7 @@ import plane { Condition, Lattice, Point }
 import sim
 import tasks
 
-type Operation = add | sub | mul | div_rem | divides | gcd
+type Operation = add | sub | mul | div_rem | divides | gcd | inverse_mod
 
 fn Operation.run(self, x: Point, y: Point) {
   match self {
@@ -12,6 +12,7 @@ fn Operation.run(self, x: Point, y: Point) {
     :div_rem => _ = x.div_rem(y) catch plane.DivisionByZero(_) { return }
     :divides => _ = x.divides(y)
     :gcd => _ = x.gcd(y)
+    :inverse_mod => _ = x.inverse_mod(y) catch _ { return }
   }
 }
 

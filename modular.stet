@@ -1,4 +1,4 @@
-// Inverses modulo a point.
+// Inverses and powers modulo a point.
 
 part of plane
 
@@ -23,4 +23,35 @@ pub fn Point.inverse_mod(self, modulus: Point) -> Point fails DivisionByZero | N
 
   // The period is only a rotation of the modulus, and in a tie their remainders can differ.
   inverses.solution.reduce(modulus)
+}
+
+// Returns the remainder of the point to a power. A negative exponent means that power of the
+// inverse, and anything to the power 0 leaves the remainder of 1.
+pub fn Point.pow_mod(self, exponent: Int, modulus: Point) -> Point
+    fails DivisionByZero | NoInverse {
+  require modulus.lattice == @lattice
+
+  @pow_mod_big(Integer.from_int(exponent), modulus)
+}
+
+// The same as `pow_mod`, for an exponent of any size.
+pub fn Point.pow_mod_big(self, exponent: Integer, modulus: Point) -> Point
+    fails DivisionByZero | NoInverse {
+  require modulus.lattice == @lattice
+
+  if modulus.is_zero() { fail DivisionByZero {} }
+
+  base = if exponent.negative { @inverse_mod(modulus) } else { @reduce(modulus) }
+  base.reduced_power(exponent.magnitude, modulus)
+}
+
+// Squares and multiplies as `pow` does, but keeps only the remainder at each step.
+fn Point.reduced_power(self, exponent: Nat, modulus: Point) -> Point {
+  var power = @lattice.point(1, 0).reduce(modulus)
+  for bit in reverse 0..exponent.bit_length() {
+    power = power.mul(power).reduce(modulus)
+    if exponent.has_bit(bit) { power = power.mul(self).reduce(modulus) }
+  }
+
+  power
 }

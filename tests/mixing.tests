@@ -2,7 +2,7 @@ import plane { Condition, Lattice, Point }
 import sim
 import tasks
 
-type Operation = add | sub | mul | div_rem | divides | gcd | inverse_mod
+type Operation = add | sub | mul | div_rem | divides | gcd | inverse_mod | pow_mod
 
 fn Operation.run(self, x: Point, y: Point) {
   match self {
@@ -13,6 +13,7 @@ fn Operation.run(self, x: Point, y: Point) {
     :divides => _ = x.divides(y)
     :gcd => _ = x.gcd(y)
     :inverse_mod => _ = x.inverse_mod(y) catch _ { return }
+    :pow_mod => _ = x.pow_mod(0, y) catch _ { return }
   }
 }
 

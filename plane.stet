@@ -10,6 +10,7 @@ part divisors
 part remainders
 part conditions
 part modular
+part combinations
 part primes
 part factoring
 part circles

@@ -2,7 +2,17 @@ import plane { Condition, Lattice, Point }
 import sim
 import tasks
 
-type Operation = add | sub | mul | div_rem | divides | gcd | inverse_mod | pow_mod
+type Operation =
+  | add
+  | sub
+  | mul
+  | div_rem
+  | divides
+  | gcd
+  | inverse_mod
+  | pow_mod
+  | extended_gcd
+  | lcm
 
 fn Operation.run(self, x: Point, y: Point) {
   match self {
@@ -14,6 +24,8 @@ fn Operation.run(self, x: Point, y: Point) {
     :gcd => _ = x.gcd(y)
     :inverse_mod => _ = x.inverse_mod(y) catch _ { return }
     :pow_mod => _ = x.pow_mod(0, y) catch _ { return }
+    :extended_gcd => _ = x.extended_gcd(y)
+    :lcm => _ = x.lcm(y)
   }
 }
 

@@ -11,6 +11,7 @@ part remainders
 part conditions
 part modular
 part combinations
+part labels
 part primes
 part factoring
 part circles
@@ -19,6 +20,7 @@ part proofs/circles
 
 import big { Integer, Nat }
 import ./algebra
+import ./integers/euclid
 import ./integers/factors as whole_factors { PrimePower, prime_powers }
 import ./integers/naturals { exact_quotient, modulo, nat, small_modulo }
 import ./integers/primality

@@ -41,4 +41,7 @@ test "a large modulus's block is as high as its coordinates' gcd, and has its no
   expect block.height
     == lattice.whole(modulus.a.magnitude).gcd(lattice.whole(modulus.b.magnitude)).a
   expect block.width.mul(block.height) == modulus.norm()
+
+  // Labels have to number the same block.
+  expect modulus.block().width == block.width and modulus.block().height == block.height
 }

@@ -13,6 +13,7 @@ type Operation =
   | pow_mod
   | extended_gcd
   | lcm
+  | label
 
 fn Operation.run(self, x: Point, y: Point) {
   match self {
@@ -26,6 +27,7 @@ fn Operation.run(self, x: Point, y: Point) {
     :pow_mod => _ = x.pow_mod(0, y) catch _ { return }
     :extended_gcd => _ = x.extended_gcd(y)
     :lcm => _ = x.lcm(y)
+    :label => _ = x.label(y) catch plane.DivisionByZero(_) { return }
   }
 }
 

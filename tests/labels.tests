@@ -1,0 +1,51 @@
+import plane { DivisionByZero, Lattice, eisenstein, gaussian }
+import ./known { integer, whole }
+import ./model { Pair, grid }
+
+expect eisenstein(10, -4).label(eisenstein(3, 1)).to_int() == 1
+expect eisenstein(0, 1).label(eisenstein(3, 1)).to_int() == 4
+expect eisenstein(3, 1).remainder_at(2) == eisenstein(-1, -1)
+expect eisenstein(3, 1).remainder_at(7) is none
+expect eisenstein(3, 1).remainder_at(-1) is none
+expect gaussian(-1, -1).label(gaussian(2, 2)).to_int() == 5
+expect gaussian(5, 3).label(gaussian(2, 2)).to_int() == 7
+
+expect gaussian(1, 0).label(gaussian(0, 0)) fails DivisionByZero {}
+expect gaussian(0, 0).remainder_at(-1) fails DivisionByZero {}
+
+test "a modulus with too many remainders to list has labels" {
+  side = integer("10").pow(20)
+  modulus = whole(:square, side)
+  expect gaussian(3, 5).label(modulus) == side.mul_int(5).add_int(3)
+  expect modulus.remainder_at_big(side.mul(side).sub_int(1)) == gaussian(-1, -1)
+  expect modulus.remainder_at_big(side.mul(side)) is none
+}
+
+test "a label is a position in the list of remainders" {
+  lattice = each(Lattice.all)
+  for modulus in grid(lattice, 6).filter(point => not point.is_zero()) {
+    remainders = modulus.remainders().list()
+    for label in -2..remainders.size + 2 {
+      expect modulus.remainder_at(label) == remainders.get(label)
+    }
+
+    for x in grid(lattice, 5) {
+      expect x.label(modulus).to_int() == remainders.find(x.div_rem(modulus).remainder)
+    }
+  }
+}
+
+test "a large point's label leads back to its remainder, and no multiple changes it" (
+  lattice: Lattice,
+  first: Pair,
+  second: Pair,
+  step: Pair,
+  scale: Int,
+) {
+  (x, modulus) = (first.on(lattice), second.on(lattice).mul(lattice.point(scale, 0)))
+  if modulus.is_zero() { return }
+
+  label = x.label(modulus)
+  expect modulus.remainder_at_big(label) == x.div_rem(modulus).remainder
+  expect x.add(step.on(lattice).mul(modulus)).label(modulus) == label
+}

@@ -1,6 +1,6 @@
 // A tour of the package. It ends by tiling the triangular lattice with remainders, which is how
 // mobile networks share seven frequencies so that no two nearby cells have the same one.
-import plane { Lattice, Point, eisenstein, gaussian }
+import plane { Condition, Lattice, Point, eisenstein, gaussian }
 
 fn main() {
   (x, y) = (gaussian(27, -23), gaussian(8, 1))
@@ -17,12 +17,46 @@ fn main() {
 
   ways = plane.two_squares(1105).map(((a, b)) => "{a}² + {b}²")
   Console.print("\n1105 = {ways.join(" = ")}")
+  print_modular()
   print_tiling(eisenstein(3, 1))
+}
+
+fn print_modular() {
+  (x, seven) = (gaussian(2, 1), gaussian(7, 0))
+  Console.print("\nModulo 7, the inverse of {x} is {x.inverse_mod(seven)}")
+  Console.print("Modulo 7, {x} to the power -2 is {x.pow_mod(-2, seven)}")
+  _ = x.inverse_mod(gaussian(5, 0)) catch plane.NoInverse(failure) {
+    Console.print("Modulo 5 it has no inverse, since both are multiples of {failure.gcd}")
+  }
+
+  (first, second) = (gaussian(11, 3), gaussian(1, 8))
+  plane.Combination { gcd, s, t } = first.extended_gcd(second)
+  Console.print("{gcd} = ({s})({first}) + ({t})({second})")
+  Console.print("lcm({first}, {second}) = {first.lcm(second)}")
+
+  print_meeting(gaussian(3, 2))
+  print_meeting(gaussian(2, 0))
+}
+
+// Finds where two patterns meet. One repeats every 4 from 1, and the other every 6 from `start`.
+fn print_meeting(start: Point) {
+  one = gaussian(1, 0)
+  found = Lattice.square.solve([
+    Condition { coefficient: one, target: one, modulus: gaussian(4, 0) },
+    Condition { coefficient: one, target: start, modulus: gaussian(6, 0) },
+  ])
+  answer = if found is some(points) {
+    "x ≡ {points.solution} (mod {points.period})"
+  } else {
+    "no solution"
+  }
+
+  Console.print("x ≡ 1 (mod 4) and x ≡ {start} (mod 6): {answer}")
 }
 
 fn listed(points: [Point]) -> Text { points.map(point => "{point}").join(", ") }
 
-// Draws a hexagon of lattice points, and labels each with its remainder's position in the list.
+// Draws a hexagon of lattice points, each as its label: its remainder's position in the list.
 fn print_tiling(modulus: Point) {
   remainders = modulus.remainders().list()
   Console.print("\nThe remainders modulo {modulus} are {listed(remainders)}\n")
@@ -31,8 +65,7 @@ fn print_tiling(modulus: Point) {
   for b in reverse -radius..=radius {
     var row = " ".repeat(Size(b.abs()))
     for a in max(-radius, b - radius)..=min(radius, b + radius) {
-      remainder = eisenstein(a, b).div_rem(modulus).remainder
-      row.add(" {remainders.find(remainder) else panic("every remainder is listed")}")
+      row.add(" {eisenstein(a, b).label(modulus)}")
     }
 
     Console.print(row)

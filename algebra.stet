@@ -8,6 +8,8 @@ part proofs/remainders
 part proofs/primes
 part proofs/prime_powers
 part proofs/angles
+part proofs/congruences
+part proofs/conditions
 
 import big
 import ./integers/theory
@@ -123,6 +125,23 @@ pub spec fn has_each_remainder_once(trace: Int, modulus: Number, listed: [Number
 
 pub spec fn divides(trace: Int, divisor: Number, x: Number) -> Bool {
   any quotient: Number { times(trace, quotient, divisor) == x }
+}
+
+// Whether x ≡ y, which means that x is y plus a multiple of the modulus.
+pub spec fn is_congruent(trace: Int, x: Number, y: Number, modulus: Number) -> Bool {
+  divides(trace, modulus, minus(x, y))
+}
+
+// Whether x meets the condition a·x ≡ b.
+pub spec fn meets(trace: Int, x: Number, a: Number, b: Number, modulus: Number) -> Bool {
+  opaque
+
+  is_congruent(trace, times(trace, a, x), b, modulus)
+}
+
+// Whether dividing by the modulus can leave x.
+pub spec fn is_remainder(trace: Int, x: Number, modulus: Number) -> Bool {
+  remainder_of(trace, x, modulus) == x
 }
 
 pub spec fn power(trace: Int, x: Number, exponent: Int) -> Number {

@@ -84,6 +84,15 @@ pub proof fn congruent_points_share_a_remainder(x: Point, y: Point, divisor: Poi
 
 // Returns the remainder, where the modulus is known not to be zero.
 fn Point.reduce(self, modulus: Point) -> Point {
+  proved require modulus.lattice == @lattice and modulus.value() != algebra.zero()
+  spec trace = @lattice.trace
+
+  claim result.lattice == @lattice
+  claim result.value() == algebra.remainder_of(trace, @value(), modulus.value())
+  claim algebra.is_congruent(trace, result.value(), @value(), modulus.value())
+  claim algebra.is_remainder(trace, result.value(), modulus.value())
+
+  proof algebra.remainder_is_congruent(trace, @value(), modulus.value())
   division = @div_rem(modulus) catch DivisionByZero(_) { panic("the modulus isn't zero") }
   division.remainder
 }
@@ -91,10 +100,27 @@ fn Point.reduce(self, modulus: Point) -> Point {
 // Returns the quotient, or none if this point isn't a multiple of the divisor. Zero over zero is
 // zero.
 fn Point.div_exact(self, divisor: Point) -> Point? {
+  proved require divisor.lattice == @lattice
+  spec trace = @lattice.trace
+
+  claim (result is not none) == algebra.divides(trace, divisor.value(), @value())
+  claim if result is some(quotient) {
+    quotient.lattice == @lattice
+      and algebra.times(trace, quotient.value(), divisor.value()) == @value()
+      and (divisor.value() != algebra.zero() or quotient.value() == algebra.zero())
+  }
+
   division = @div_rem(divisor) catch DivisionByZero(_) {
     return if @is_zero() { self } else { none }
   }
 
+  proof algebra.multiples_leave_nothing(
+    trace,
+    @value(),
+    divisor.value(),
+    division.quotient.value(),
+    division.remainder.value(),
+  )
   if division.remainder.is_zero() { division.quotient } else { none }
 }
 

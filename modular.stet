@@ -47,6 +47,8 @@ pub fn Point.pow_mod_big(self, exponent: Integer, modulus: Point) -> Point
 
 // Squares and multiplies as `pow` does, but keeps only the remainder at each step.
 fn Point.reduced_power(self, exponent: Nat, modulus: Point) -> Point {
+  proved require modulus.lattice == @lattice and modulus.value() != algebra.zero()
+
   var power = @lattice.point(1, 0).reduce(modulus)
   for bit in reverse 0..exponent.bit_length() {
     power = power.mul(power).reduce(modulus)

@@ -10,6 +10,7 @@ part proofs/prime_powers
 part proofs/angles
 part proofs/congruences
 part proofs/conditions
+part proofs/modular
 
 import big
 import ./integers/theory
@@ -148,6 +149,20 @@ pub spec fn power(trace: Int, x: Number, exponent: Int) -> Number {
   decreases exponent
 
   if exponent <= 0 { one() } else { times(trace, power(trace, x, exponent - 1), x) }
+}
+
+pub spec fn has_inverse(trace: Int, x: Number, modulus: Number) -> Bool {
+  any y: Number { meets(trace, y, x, one(), modulus) }
+}
+
+// Whether y is the remainder of x to a power, or for a negative exponent, a remainder that undoes
+// multiplying by the opposite power.
+pub spec fn is_power_mod(trace: Int, y: Number, x: Number, exponent: Int, modulus: Number) -> Bool {
+  if exponent >= 0 {
+    return y == remainder_of(trace, power(trace, x, exponent), modulus)
+  }
+
+  is_remainder(trace, y, modulus) and meets(trace, y, power(trace, x, -exponent), one(), modulus)
 }
 
 // Whether x is neither zero nor a unit, and is a product of two numbers only if one is a unit.

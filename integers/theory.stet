@@ -113,3 +113,11 @@ pub proof fn prime_divides_no_other_power(prime: Int, other: Int, exponent: Int)
     prime_divides_a_factor(prime, other, power(other, exponent - 1))
   }
 }
+
+// n without its lowest bits.
+pub spec fn shifted(n: Int, count: Int) -> Int { n / power(2, count) }
+
+pub proof fn shift_drops_a_bit(n: Int, count: Int) {
+  require n >= 0, count >= 0
+  claim shifted(n, count + 1) == shifted(n, count) / 2 and shifted(n, count) >= 0
+}

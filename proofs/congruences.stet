@@ -93,3 +93,33 @@ proof fn congruence_carries_over(trace: Int, x: Number, y: Number, z: Number, mo
   same_remainder(trace, y, z, modulus)
   same_remainder(trace, x, z, modulus)
 }
+
+pub proof fn is_own_congruent(trace: Int, x: Number, modulus: Number) {
+  claim is_congruent(trace, x, x, modulus)
+
+  divides_zero(trace, modulus)
+}
+
+proof fn congruences_multiply(
+  trace: Int,
+  x: Number,
+  y: Number,
+  u: Number,
+  v: Number,
+  modulus: Number,
+) {
+  require trace == 0 or trace == -1,
+    is_congruent(trace, x, u, modulus),
+    is_congruent(trace, y, v, modulus)
+  claim is_congruent(trace, times(trace, x, y), times(trace, u, v), modulus)
+
+  divides_sum(
+    trace,
+    modulus,
+    y,
+    minus(x, u),
+    u,
+    minus(y, v),
+    minus(times(trace, x, y), times(trace, u, v)),
+  )
+}

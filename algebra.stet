@@ -11,6 +11,7 @@ part proofs/angles
 part proofs/congruences
 part proofs/conditions
 part proofs/modular
+part proofs/combinations
 
 import big
 import ./integers/theory

@@ -193,13 +193,6 @@ pub proof fn same_points(
     is_congruent(trace, x, start, period) == is_congruent(trace, x, new_start, new_period)
   } by {
     congruence_carries_over(trace, x, new_start, start, new_period)
-    rotation_is_symmetric(trace, period, new_period)
-    if is_congruent(trace, x, start, period) {
-      rotation_divides(trace, period, new_period, minus(x, start))
-    }
-
-    if is_congruent(trace, x, start, new_period) {
-      rotation_divides(trace, new_period, period, minus(x, start))
-    }
+    rotation_has_same_multiples(trace, period, new_period, minus(x, start))
   }
 }

@@ -123,3 +123,12 @@ proof fn congruences_multiply(
     minus(times(trace, x, y), times(trace, u, v)),
   )
 }
+
+proof fn rotation_has_same_multiples(trace: Int, d: Number, rotation: Number, x: Number) {
+  require trace == 0 or trace == -1, is_rotation(trace, d, rotation)
+  claim divides(trace, d, x) == divides(trace, rotation, x)
+
+  rotation_is_symmetric(trace, d, rotation)
+  if divides(trace, d, x) { rotation_divides(trace, d, rotation, x) }
+  if divides(trace, rotation, x) { rotation_divides(trace, rotation, d, x) }
+}

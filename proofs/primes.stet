@@ -3,7 +3,7 @@
 part of algebra
 
 // A greatest common divisor of x and y, which equals u·x + v·y.
-spec data Bezout { gcd: Number, u: Number, v: Number }
+pub spec data Bezout { gcd: Number, u: Number, v: Number }
 
 spec fn euclid(trace: Int, x: Number, y: Number) -> Bezout {
   opaque

@@ -1,0 +1,104 @@
+// A greatest common divisor is a combination of its numbers, and their product divided by it is
+// their least common multiple.
+
+part of algebra
+
+pub spec fn is_gcd(trace: Int, x: Number, y: Number, gcd: Number) -> Bool {
+  divides(trace, gcd, x) and divides(trace, gcd, y) and every d: Number {
+    if divides(trace, d, x) and divides(trace, d, y) { divides(trace, d, gcd) }
+  }
+}
+
+// Writes any greatest common divisor as a combination, and not just the one that `euclid` finds.
+pub spec fn combination(trace: Int, x: Number, y: Number, gcd: Number) -> Bezout {
+  opaque
+
+  require trace == 0 or trace == -1, is_gcd(trace, x, y, gcd)
+  claim gcd == plus(times(trace, result.u, x), times(trace, result.v, y))
+  claim meets(trace, result.u, x, gcd, y)
+
+  bezout = euclid(trace, x, y)
+  k = cofactor(trace, bezout.gcd, gcd)
+  (u, v) = (times(trace, k, bezout.u), times(trace, k, bezout.v))
+  prove gcd == plus(times(trace, u, x), times(trace, v, y))
+  proof divides_with(trace, y, negated(v), minus(times(trace, x, u), gcd))
+  Bezout { gcd, u, v }
+}
+
+pub proof fn shortfall_is_a_multiple(trace: Int, a: Number, b: Number, m: Number, x: Number) {
+  require trace == 0 or trace == -1, meets(trace, x, a, b, m)
+  claim divides(trace, m, minus(b, times(trace, a, x)))
+
+  divides_product(trace, m, whole(-1), minus(times(trace, a, x), b), minus(b, times(trace, a, x)))
+}
+
+// If x and y divide z, then their product divides z times any combination of them.
+proof fn product_divides_combination(
+  trace: Int,
+  x: Number,
+  y: Number,
+  u: Number,
+  v: Number,
+  sum: Number,
+  z: Number,
+) {
+  require trace == 0 or trace == -1, divides(trace, x, z), divides(trace, y, z)
+  require sum == plus(times(trace, u, x), times(trace, v, y))
+  claim divides(trace, times(trace, x, y), times(trace, z, sum))
+
+  product = times(trace, x, y)
+  divides_with(trace, product, cofactor(trace, y, z), times(trace, z, x))
+  divides_with(trace, product, cofactor(trace, x, z), times(trace, z, y))
+  divides_sum(trace, product, u, times(trace, z, x), v, times(trace, z, y), times(trace, z, sum))
+}
+
+proof fn common_multiple(
+  trace: Int,
+  x: Number,
+  y: Number,
+  gcd: Number,
+  unshared: Number,
+  multiple: Number,
+  z: Number,
+) {
+  require trace == 0 or trace == -1, is_gcd(trace, x, y, gcd), x == times(trace, unshared, gcd)
+  require multiple == times(trace, unshared, y)
+  claim divides(trace, multiple, z) == (divides(trace, x, z) and divides(trace, y, z))
+
+  if divides(trace, multiple, z) {
+    divides_with(trace, x, cofactor(trace, gcd, y), multiple)
+    divides_with(trace, y, unshared, multiple)
+    divides_in_turn(trace, x, multiple, z)
+    divides_in_turn(trace, y, multiple, z)
+  } else if gcd == zero() {
+    prove x == zero() and y == zero() and multiple == zero()
+  } else if divides(trace, x, z) and divides(trace, y, z) {
+    bezout = combination(trace, x, y, gcd)
+    product_divides_combination(trace, x, y, bezout.u, bezout.v, gcd, z)
+    shared_factor_cancels(trace, gcd, multiple, z, times(trace, x, y), times(trace, z, gcd))
+  }
+}
+
+pub proof fn least_common_multiple(
+  trace: Int,
+  x: Number,
+  y: Number,
+  gcd: Number,
+  unshared: Number,
+  lcm: Number,
+) {
+  require trace == 0 or trace == -1, is_gcd(trace, x, y, gcd), x == times(trace, unshared, gcd)
+  require is_rotation(trace, times(trace, unshared, y), lcm)
+  claim every z: Number {
+    divides(trace, lcm, z) == (divides(trace, x, z) and divides(trace, y, z))
+  } by {
+    common_multiple(trace, x, y, gcd, unshared, times(trace, unshared, y), z)
+    rotation_has_same_multiples(trace, times(trace, unshared, y), lcm, z)
+  }
+
+  claim if x == zero() or y == zero() { lcm == zero() } by {
+    divides_itself(trace, lcm)
+    common_multiple(trace, x, y, gcd, unshared, times(trace, unshared, y), lcm)
+    rotation_has_same_multiples(trace, times(trace, unshared, y), lcm, lcm)
+  }
+}

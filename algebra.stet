@@ -12,6 +12,7 @@ part proofs/congruences
 part proofs/conditions
 part proofs/modular
 part proofs/combinations
+part proofs/labels
 
 import big
 import ./integers/theory
@@ -123,6 +124,13 @@ pub spec fn has_each_remainder_once(trace: Int, modulus: Number, listed: [Number
   (every x: Number { listed.has(remainder_of(trace, x, modulus)) })
     and (every x in listed { remainder_of(trace, x, modulus) == x })
     and listed.all_distinct(x => x)
+}
+
+// The remainders in the order that they're listed, so that each one's position is its label.
+pub spec fn listed_remainders(trace: Int, modulus: Number) -> [Number] {
+  if content(modulus) <= 0 { return [] }
+
+  block_remainders(trace, modulus, norm(trace, modulus) / content(modulus), norm(trace, modulus))
 }
 
 pub spec fn divides(trace: Int, divisor: Number, x: Number) -> Bool {

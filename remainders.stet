@@ -36,6 +36,10 @@ pub fn Point.remainders(self) -> Remainders fails DivisionByZero {
       and result.remaining().size == algebra.norm(trace, @value())
   }
 
+  claim if succeeds and @has_true_gcd() {
+    result.remaining() == algebra.listed_remainders(trace, @value())
+  }
+
   if @is_zero() { fail DivisionByZero {} }
 
   height = @content()
@@ -43,6 +47,7 @@ pub fn Point.remainders(self) -> Remainders fails DivisionByZero {
   proof algebra.only_zero_has_no_size(trace, @value())
   proof if @has_true_gcd() {
     algebra.block_has_each_remainder(trace, @value(), width.value(), height.value())
+    algebra.block_is_listed(trace, @value(), width.value(), height.value())
   }
 
   zero = Integer.from_int(0)

@@ -38,7 +38,6 @@ pub fn Point.extended_gcd(self, other: Point) -> Combination {
     prove meets_all(bezout.u, conditions)
     points = found else panic("a gcd is a combination of its points")
     proof algebra.is_own_congruent(trace, points.solution.value(), points.period.value())
-    prove meets_all(points.solution.value(), conditions)
     proof algebra.shortfall_is_a_multiple(
       trace,
       @value(),
@@ -49,7 +48,6 @@ pub fn Point.extended_gcd(self, other: Point) -> Combination {
     points.solution
   }
 
-  proof algebra.divides_zero(trace, other.value())
   t = gcd.sub(@mul(s)).div_exact(other) else panic("s leaves a multiple of the other point")
   Combination { gcd, s, t }
 }

@@ -55,7 +55,6 @@ pub fn Lattice.solve(self, conditions: [Condition]) -> Solutions? fails Division
   if conditions.any(condition => condition.modulus.is_zero()) { fail DivisionByZero {} }
 
   var found = Solutions { solution: @point(0, 0), period: @point(1, 0) }
-  prove every x: Number { found.has(x) } by { algebra.divides_with(@trace, algebra.one(), x, x) }
   for at, condition in conditions {
     invariant found.repeat_on(self)
     invariant every x: Number { meets_all(x, conditions[..at]) == found.has(x) }

@@ -78,8 +78,10 @@ fn Point.gcd_as_multiple(self, modulus: Point) -> (Point, Point) {
     invariant x.lattice == @lattice and y.lattice == @lattice
     invariant for_x.lattice == @lattice and for_y.lattice == @lattice
     invariant algebra.have_same_divisors(trace, @value(), modulus.value(), x.value(), y.value())
+
+    // Modulo the modulus, x is for_x·self and y is for_y·self.
     invariant algebra.meets(trace, for_x.value(), @value(), x.value(), modulus.value())
-    invariant algebra.meets(trace, for_y.value(), @value(), y.value(), modulus.value())
+      and algebra.meets(trace, for_y.value(), @value(), y.value(), modulus.value())
     decreases algebra.norm(trace, y.value())
 
     division = x.div_rem(y) catch DivisionByZero(_) { panic("the loop has ruled out zero") }

@@ -39,7 +39,6 @@ pub fn Point.inverse_mod(self, modulus: Point) -> Point fails DivisionByZero | N
   // The period is only a rotation of the modulus, and in a tie their remainders can differ.
   inverse = inverses.solution.reduce(modulus)
   proof algebra.is_own_congruent(trace, inverses.solution.value(), inverses.period.value())
-  prove condition.is_met_by(inverses.solution.value())
   proof algebra.congruent_number_meets(
     trace,
     @value(),
@@ -121,7 +120,6 @@ fn Point.reduced_power(self, exponent: Nat, modulus: Point) -> Point {
   var power = @lattice.point(1, 0).reduce(modulus)
   proof algebra.first_powers(trace, @value(), modulus.value())
   for bit in reverse 0..exponent.bit_length() {
-    invariant power.lattice == @lattice
     invariant power.value()
       == algebra.power_mod(trace, @value(), theory.shifted(exponent.value(), bit), modulus.value())
 

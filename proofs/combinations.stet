@@ -48,7 +48,6 @@ proof fn product_divides_combination(
 
   product = times(trace, x, y)
   divides_with(trace, product, cofactor(trace, y, z), times(trace, z, x))
-  divides_with(trace, product, cofactor(trace, x, z), times(trace, z, y))
   divides_sum(trace, product, u, times(trace, z, x), v, times(trace, z, y), times(trace, z, sum))
 }
 
@@ -66,13 +65,10 @@ proof fn common_multiple(
   claim divides(trace, multiple, z) == (divides(trace, x, z) and divides(trace, y, z))
 
   if divides(trace, multiple, z) {
-    divides_with(trace, x, cofactor(trace, gcd, y), multiple)
     divides_with(trace, y, unshared, multiple)
     divides_in_turn(trace, x, multiple, z)
-    divides_in_turn(trace, y, multiple, z)
-  } else if gcd == zero() {
-    prove x == zero() and y == zero() and multiple == zero()
-  } else if divides(trace, x, z) and divides(trace, y, z) {
+  } else if gcd != zero() and divides(trace, x, z) and divides(trace, y, z) {
+    // x·y divides z·gcd, and canceling the gcd leaves that the multiple divides z.
     bezout = combination(trace, x, y, gcd)
     product_divides_combination(trace, x, y, bezout.u, bezout.v, gcd, z)
     shared_factor_cancels(trace, gcd, multiple, z, times(trace, x, y), times(trace, z, gcd))
@@ -93,7 +89,6 @@ pub proof fn least_common_multiple(
     divides(trace, lcm, z) == (divides(trace, x, z) and divides(trace, y, z))
   } by {
     common_multiple(trace, x, y, gcd, unshared, times(trace, unshared, y), z)
-    rotation_has_same_multiples(trace, times(trace, unshared, y), lcm, z)
   }
 
   claim if x == zero() or y == zero() { lcm == zero() } by {

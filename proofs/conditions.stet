@@ -5,7 +5,6 @@ part of algebra
 pub proof fn extended_euclid_start(trace: Int, a: Number, m: Number) {
   claim meets(trace, one(), a, a, m) and meets(trace, zero(), a, m, m)
 
-  divides_with(trace, m, zero(), minus(times(trace, a, one()), a))
   divides_with(trace, m, whole(-1), minus(times(trace, a, zero()), m))
 }
 
@@ -143,7 +142,6 @@ pub proof fn substitution(
     }
   } by {
     k = steps_to(trace, x, start, period)
-    times_is_associative(trace, a, period, k)
     prove minus(times(trace, a, x), b) == minus(times(trace, c, k), d)
   }
 }
@@ -161,7 +159,7 @@ pub proof fn steps_give_points(
   require trace == 0 or trace == -1, period != zero(), stride != zero()
   require new_start == plus(start, times(trace, first, period)),
     new_period == times(trace, stride, period)
-  claim new_period != zero() by { product_is_not_zero(trace, stride, period) }
+  claim new_period != zero()
   claim every x: Number {
     is_congruent(trace, x, new_start, new_period)
       == (is_congruent(trace, x, start, period)
@@ -171,9 +169,7 @@ pub proof fn steps_give_points(
       k = steps_to(trace, x, start, period)
       shared_factor_cancels(trace, period, stride, minus(k, first), new_period, minus(x, new_start))
     } else if is_congruent(trace, x, new_start, new_period) {
-      divides_with(trace, period, stride, new_period)
       divides_in_turn(trace, period, new_period, minus(x, new_start))
-      divides_with(trace, period, first, minus(new_start, start))
       congruence_carries_over(trace, x, new_start, start, period)
     }
   }

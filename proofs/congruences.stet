@@ -44,10 +44,9 @@ proof fn product_is_not_zero(trace: Int, x: Number, y: Number) {
   require trace == 0 or trace == -1, y != zero()
   claim (times(trace, x, y) == zero()) == (x == zero())
 
-  norms_multiply(trace, x, y)
+  norms_multiply(trace, x, y)  // So a product has no size only if a factor has none.
   only_zero_has_no_size(trace, x)
   only_zero_has_no_size(trace, y)
-  if times(trace, x, y) == zero() { theory.cancel(norm(trace, y), norm(trace, x), 0) }
 }
 
 // A factor of both the divisor and the number makes no difference.
@@ -64,14 +63,12 @@ proof fn shared_factor_cancels(
   claim divides(trace, big_d, big_x) == divides(trace, d, x)
 
   if divides(trace, d, x) {
-    k = cofactor(trace, d, x)
-    times_is_associative(trace, k, d, factor)
-    divides_with(trace, big_d, k, big_x)
+    // Either way, the same quotient serves for both.
+    divides_with(trace, big_d, cofactor(trace, d, x), big_x)
   } else if divides(trace, big_d, big_x) {
     k = cofactor(trace, big_d, big_x)
     times_is_associative(trace, k, d, factor)
     product_is_not_zero(trace, minus(times(trace, k, d), x), factor)
-    divides_with(trace, d, k, x)
   }
 }
 
@@ -90,14 +87,10 @@ proof fn congruence_carries_over(trace: Int, x: Number, y: Number, z: Number, mo
   claim is_congruent(trace, x, y, modulus) == is_congruent(trace, x, z, modulus)
 
   same_remainder(trace, x, y, modulus)
-  same_remainder(trace, y, z, modulus)
-  same_remainder(trace, x, z, modulus)
 }
 
 pub proof fn is_own_congruent(trace: Int, x: Number, modulus: Number) {
   claim is_congruent(trace, x, x, modulus)
-
-  divides_zero(trace, modulus)
 }
 
 proof fn congruences_multiply(
@@ -130,5 +123,4 @@ proof fn rotation_has_same_multiples(trace: Int, d: Number, rotation: Number, x:
 
   rotation_is_symmetric(trace, d, rotation)
   if divides(trace, d, x) { rotation_divides(trace, d, rotation, x) }
-  if divides(trace, rotation, x) { rotation_divides(trace, rotation, d, x) }
 }

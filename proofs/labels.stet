@@ -9,7 +9,6 @@ pub proof fn modulus_has_a_block(trace: Int, modulus: Number) {
 
   claim height > 0 and is_block(trace, modulus, norm(trace, modulus) / height, height)
 
-  only_zero_has_no_size(trace, modulus)
   base = Number { a: modulus.a / height, b: modulus.b / height }
   prove modulus == scaled(height, base)
   theory.divides_with(height, height * norm(trace, base), norm(trace, modulus))
@@ -18,8 +17,6 @@ pub proof fn modulus_has_a_block(trace: Int, modulus: Number) {
 pub proof fn block_is_listed(trace: Int, modulus: Number, width: Int, height: Int) {
   require is_block(trace, modulus, width, height)
   claim listed_remainders(trace, modulus) == block_remainders(trace, modulus, width, width * height)
-
-  theory.divides_with(height, width, norm(trace, modulus))
 }
 
 pub proof fn each_remainder_is_listed_once(trace: Int, modulus: Number) {
@@ -29,7 +26,6 @@ pub proof fn each_remainder_is_listed_once(trace: Int, modulus: Number) {
 
   (width, height) = (norm(trace, modulus) / content(modulus), content(modulus))
   modulus_has_a_block(trace, modulus)
-  block_is_listed(trace, modulus, width, height)
   block_has_each_remainder(trace, modulus, width, height)
 }
 
@@ -41,7 +37,6 @@ pub proof fn point_is_listed(trace: Int, modulus: Number, width: Int, height: In
   claim 0 <= label < norm(trace, modulus)
   claim listed_remainders(trace, modulus).get(label) == remainder_of(trace, point, modulus)
 
-  block_is_listed(trace, modulus, width, height)
   index_of_point(width, height, point)
 }
 

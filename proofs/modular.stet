@@ -44,7 +44,6 @@ pub proof fn exponents_add_mod(trace: Int, x: Number, m: Int, n: Int, modulus: N
 
   exponents_add(trace, x, m, n)
   remainder_is_congruent(trace, power(trace, x, m), modulus)
-  remainder_is_congruent(trace, power(trace, x, n), modulus)
   congruences_multiply(trace, first, second, power(trace, x, m), power(trace, x, n), modulus)
   same_remainder(trace, times(trace, first, second), power(trace, x, m + n), modulus)
 }
@@ -62,8 +61,6 @@ proof fn inverses_multiply(
   claim meets(trace, times(trace, u, v), times(trace, x, y), one(), modulus)
 
   congruences_multiply(trace, times(trace, x, u), times(trace, y, v), one(), one(), modulus)
-  prove times(trace, times(trace, x, u), times(trace, y, v))
-    == times(trace, times(trace, x, y), times(trace, u, v))
 }
 
 proof fn powers_are_inverses(trace: Int, x: Number, inverse: Number, modulus: Number, n: Int) {

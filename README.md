@@ -1,6 +1,6 @@
 # plane
 
-Whole numbers in the plane: a Stet package for Gaussian and Eisenstein integers. It divides with a small remainder, finds greatest common divisors, factors into primes, lists the remainders modulo a value, and finds every lattice point at a given squared distance, including every way to write a number as two squares. Numbers can be of any size.
+Whole numbers in the plane: a Stet package for Gaussian and Eisenstein integers. It divides with a small remainder, finds greatest common divisors, factors into primes, lists and labels the remainders modulo a value, solves congruences, and finds every lattice point at a given squared distance, including every way to write a number as two squares. Numbers can be of any size.
 
 | Lattice | The pair (a, b) is | Its norm (squared distance) | Rotations |
 |-|-|-|-|
@@ -43,10 +43,61 @@ demo/main.stet is a longer tour, which ends by drawing a tiling. Build it with `
 
 Combining points of different lattices is a mistake, and panics.
 
+## Calculating modulo a point
+x ≡ y (mod m) means that m divides x - y, and a *remainder modulo m* is one that `div_rem(m)` can leave. None of these calls lists the remainders or factors the modulus, so it can be large.
+
+```stet
+import local/plane { Condition, Lattice, NoInverse, eisenstein, gaussian }
+
+fn main() {
+  // Two patterns meet where x ≡ 1 (mod 4) and x ≡ 3 + 2i (mod 6).
+  one = gaussian(1, 0)
+  found = Lattice.square.solve([
+    Condition { coefficient: one, target: one, modulus: gaussian(4, 0) },
+    Condition { coefficient: one, target: gaussian(3, 2), modulus: gaussian(6, 0) },
+  ])
+  if found is some(points) {
+    Console.print("{points.solution}, every {points.period}")  // -3 - 4i, every 12
+  } else {
+    Console.print("They never meet.")
+  }
+
+  // An inverse undoes a multiplication, unless the point shares a factor with the modulus.
+  Console.print("{gaussian(2, 1).inverse_mod(gaussian(7, 0))}")  // -1 - 3i
+  Console.print("{gaussian(2, 1).pow_mod(-2, gaussian(7, 0))}")  // -1 - i
+  _ = gaussian(3, 1).inverse_mod(gaussian(5, 0)) catch NoInverse(failure) {
+    Console.print("They share {failure.gcd}")  // They share 1 + 2i
+  }
+
+  combination = gaussian(11, 3).extended_gcd(gaussian(1, 8))
+  Console.print("{combination.s}, {combination.t}")       // -1 - i, 2 - i
+  Console.print("{gaussian(11, 3).lcm(gaussian(1, 8))}")  // 13 + 39i
+
+  // Modulo 3 + ω, labels color a tiling with the numbers from 0 to 6.
+  modulus = eisenstein(3, 1)
+  Console.print("{eisenstein(10, -4).label(modulus)}")                    // 1
+  if modulus.remainder_at(2) is some(point) { Console.print("{point}") }  // -1 - ω
+}
+```
+
+| Call | What it gives |
+|-|-|
+| `lattice.solve(conditions)` | The points x for which each `Condition` has `coefficient`·x ≡ `target` (mod `modulus`), or none if there aren't any. They're a `solution` plus the multiples of a `period`. The period is standard, and the solution is a remainder modulo it. |
+| `x.inverse_mod(m)` | The remainder y for which x·y ≡ 1. If there isn't one, it fails with `NoInverse`, which has the `gcd` of x and m. |
+| `x.pow_mod(n, m)`, `pow_mod_big` | The remainder of x to the power n. A negative n means that power of the inverse, and can fail with `NoInverse`. |
+| `x.extended_gcd(y)` | The `gcd`, with `s` and `t` for which s·x + t·y equals it. |
+| `x.lcm(y)` | The least common multiple, as a standard representative. It's zero if either point is. |
+| `x.label(m)` | The position of x's remainder in `m.remainders()`, counting from zero, as a `big.Integer`. |
+| `m.remainder_at(label)`, `remainder_at_big` | The remainder that has the label, or none if the label is negative or isn't below m's norm. |
+
+The `_big` forms take a `big.Integer` in place of an Int. A modulus of zero always fails with `DivisionByZero`, even in a list whose other conditions can't be met.
+
 ## Speed
 `factor`, `points_at` and `two_squares` have to factor a whole number, and the time for that depends on its second largest prime factor, not counting repeats. A pair of Ints typically takes a millisecond, and the hardest take a few seconds. Two prime factors of 25 digits take some ten seconds, and much larger ones are out of reach, so limit the size of any input from outside. A circle of a million points takes about a second.
 
 A number's length starts to matter at thousands of digits. Factoring 10000!, which has 35,660 digits, takes a second or two. `is_prime` takes some six seconds for a prime of 6,000 digits, and `gcd` two seconds for coordinates of 10,000. Those times grow much faster than the length.
+
+With coordinates and an exponent of 300 digits, a power modulo a point takes some 7 ms, and the other calculations modulo a point take under 2 ms. So do 200 conditions with three-digit coordinates, and with 300 digits they take 0.3 s. At 10,000 digits, an inverse takes two seconds, and a power nearly a minute.
 
 ## What's proved
 These hold for numbers of any size:
@@ -54,15 +105,23 @@ These hold for numbers of any size:
 - Division fails only for a divisor of zero. Otherwise the quotient times the divisor, plus the remainder, is the original, and no other quotient leaves less. The remainder's norm is less than the divisor's, and at most a half (square) or a third (triangular) of it. Two points leave the same remainder exactly when they differ by a multiple of the divisor.
 - A standard representative is a rotation of its point, and two points share one exactly when one is a rotation of the other. `rotations` and `units` list each turn of a whole circle, in order.
 - `divides` is true exactly for multiples. A gcd divides both points, and every common divisor divides it.
+- A point meets all of your conditions exactly when it's `solve`'s solution plus a multiple of its period, and `solve` returns none only when no point meets them. The period is standard and isn't zero, and the solution is a remainder modulo it.
+- `inverse_mod` returns a remainder whose product with x is ≡ 1, whenever any point's is. `pow_mod` returns the remainder of the exact power. For an exponent of -n, it returns a remainder whose product with xⁿ is ≡ 1, whenever x has an inverse. A `NoInverse` has the gcd of x and the modulus.
+- `extended_gcd` gives the same gcd as `gcd`, and s·x + t·y equals it. s is `solve`'s solution of x·s ≡ gcd (mod y), unless y is zero. Then t is zero, and so is s if x is too. The multiples of an `lcm` are exactly the common multiples, and it's standard.
+- Two points share a label exactly when they differ by a multiple of the modulus. A label is at least 0 and below the modulus's norm. `remainder_at` has an answer for just those labels, and turns a point's label into its remainder.
+- `solve`, `inverse_mod`, `pow_mod`, `label` and `remainder_at` fail with `DivisionByZero` exactly when a modulus is zero. They, `extended_gcd` and `lcm` always end, and never panic on points of one lattice, given enough memory and stack.
 - The factors and the unit that `factor` returns multiply back to exactly the original. The factors are standard, distinct, and in order of norm and then of angle.
-- Every point from `points_at` has the norm that you asked for. They're counterclockwise from the positive real axis, and none is repeated. Every pair from `two_squares` adds up and has 0 ≤ a ≤ b, and the pairs are in order with none repeated. The same goes for the `_big` forms, here and below.
+- Every point from `points_at` has the norm that you asked for. They're counterclockwise from the positive real axis, and none is repeated. Every pair from `two_squares` adds up and has 0 ≤ a ≤ b, and the pairs are in order with none repeated.
+
+What's said of a call here and below goes for its `_big` form too.
 
 These are proved for a norm n **provided that the test for ordinary primes accepts no composite divisor of n**. That test is itself only tested.
 - `points_at` and `two_squares` leave nothing out.
 - Each factor that `factor` lists is prime, and so is each point that `is_prime` accepts.
 
-This is proved **provided that Stet's `big` package gets the gcd of the modulus's two coordinates right**. That gcd is only tested, there and here.
+These are proved **provided that Stet's `big` package gets the gcd of the modulus's two coordinates right**. That gcd is only tested, there and here.
 - `remainders` yields every remainder that dividing by the modulus can leave, exactly once, and nothing else. There are as many as its norm.
+- A point's label is the position of its remainder in `remainders`.
 
 ### Where the proofs stop
 They rely on the claims of `big` and of Stet's standard library, and they cover calls that return. `pow`, `standard` and `gcd` are also proved to end, so they return unless memory or stack runs out. That's all that the rule about sharing a standard takes for granted of `standard`. Nothing proves that `factor`, `is_prime`, `points_at`, `two_squares` or `remainders` ends, or that it doesn't panic.
@@ -79,4 +138,6 @@ These are compared with searches and a plain model on small numbers. On large on
 - `is_prime` accepts every prime.
 - The searches for factors find one, so that `factor`, `points_at` and `two_squares` give an answer. That includes powers of a large prime, and long products of small ones.
 
-Smaller tests cover which quotient wins a tie, that `remainders` starts with zero, that every operation on two points refuses different lattices, `to_ints` and printing.
+The calculations modulo a point are also compared with searches, and test/speed.stet checks that each takes under a second at 300 digits. No proof bounds their time.
+
+Smaller tests cover which quotient wins a tie, that `remainders` starts with zero, that every operation on two points or on conditions refuses different lattices, `to_ints` and printing.

@@ -6,6 +6,7 @@ pub module
 
 part rotation
 part division
+part inward
 part divisors
 part remainders
 part conditions

@@ -7,6 +7,7 @@ type Operation =
   | sub
   | mul
   | div_rem
+  | div_rem_inward
   | divides
   | gcd
   | inverse_mod
@@ -21,6 +22,7 @@ fn Operation.run(self, x: Point, y: Point) {
     :sub => _ = x.sub(y)
     :mul => _ = x.mul(y)
     :div_rem => _ = x.div_rem(y) catch plane.DivisionByZero(_) { return }
+    :div_rem_inward => _ = x.div_rem_inward(y) catch plane.DivisionByZero(_) { return }
     :divides => _ = x.divides(y)
     :gcd => _ = x.gcd(y)
     :inverse_mod => _ = x.inverse_mod(y) catch _ { return }

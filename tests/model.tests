@@ -37,6 +37,14 @@ pub fn Spot.divides(self, other: Spot) -> Bool {
   if @lattice == :square { x % 2 == 0 and y % 2 == 0 } else { (x + y) % 2 == 0 }
 }
 
+// Returns the nearest of the quotients that don't overshoot, however much it leaves. A tie goes to
+// the lowest, and then to the leftmost.
+pub fn Spot.inward_quotient(self, divisor: Spot, quotients: [Spot]) -> Spot {
+  allowed = quotients.filter(quotient => quotient.times(divisor).norm() <= @norm())
+  allowed.min_by(quotient => (@minus(quotient.times(divisor)).norm(), quotient.y, quotient.x))
+    else panic("zero never overshoots")
+}
+
 // Whether the point has size, and no divisor but units and its own rotations. If it had one, it
 // would have one whose norm is at most the square root of its own.
 pub fn Spot.is_prime(self) -> Bool {

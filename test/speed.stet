@@ -1,5 +1,6 @@
-// Times each calculation modulo a point in a built program, at the sizes that have to take under a
-// second: 300 digits, and 200 conditions of three digits. Nobody could factor such random moduli.
+// Times the inward division and each calculation modulo a point in a built program, at the sizes
+// that have to take under a second: 300 digits, and 200 conditions of three digits. Nobody could
+// factor such random moduli.
 import big { Integer }
 import plane { Condition, Lattice, Point }
 import random { Rng }
@@ -10,11 +11,28 @@ fn main() {
   var rng = random.new(1)
   for lattice in Lattice.all {
     Console.print("On the {lattice.name} lattice:")
+    time_inward_division(edit rng, lattice, divisor_digits: 150)
+    time_inward_division(edit rng, lattice, divisor_digits: 300)
     time_single_calls(edit rng, lattice)
     time_list(edit rng, lattice, count: 200, digits: 3)
     time_list(edit rng, lattice, count: 20, digits: 300)
   }
 }
+
+// The point is just short of a multiple, so the nearest quotient overshoots and others are tried.
+fn time_inward_division(edit rng: Rng, lattice: Lattice, divisor_digits: Size) {
+  divisor = point(edit rng, lattice, divisor_digits)
+  multiple = point(edit rng, lattice, 301 - divisor_digits).mul(divisor)
+  x = lattice.units()
+      .map(unit => multiple.add(unit))
+      .first_where(near => is_smaller(near, multiple))
+    else panic("some neighbor is nearer to the origin")
+
+  division = timed("div_rem_inward by {divisor_digits} digits", () => x.div_rem_inward(divisor))
+  if not is_smaller(division.remainder, divisor) { panic("the remainder is too large") }
+}
+
+fn is_smaller(x: Point, y: Point) -> Bool { x.norm().compare(y.norm()) < 0 }
 
 fn time_single_calls(edit rng: Rng, lattice: Lattice) {
   (x, exponent) = (point(edit rng, lattice, 300), number(edit rng, 300).abs())

@@ -3,6 +3,7 @@
 part proofs/ring
 part proofs/rotation
 part proofs/division
+part proofs/inward
 part proofs/divisors
 part proofs/remainders
 part proofs/primes
@@ -117,6 +118,35 @@ pub spec fn remainder_of(trace: Int, x: Number, divisor: Number) -> Number {
   opaque
 
   minus(x, times(trace, quotient_of(trace, x, divisor), divisor))
+}
+
+// Whether the quotient times the divisor is farther from the origin than x.
+pub spec fn overshoots(trace: Int, x: Number, divisor: Number, quotient: Number) -> Bool {
+  opaque
+
+  norm(trace, times(trace, quotient, divisor)) > norm(trace, x)
+}
+
+// The norm of the remainder that a quotient would leave.
+pub spec fn left_by(trace: Int, x: Number, divisor: Number, quotient: Number) -> Int {
+  opaque
+
+  norm(trace, minus(x, times(trace, quotient, divisor)))
+}
+
+// Whether the quotient doesn't overshoot, and leaves a remainder that's smaller than the divisor.
+pub spec fn is_inward(trace: Int, x: Number, divisor: Number, quotient: Number) -> Bool {
+  not overshoots(trace, x, divisor, quotient)
+    and left_by(trace, x, divisor, quotient) < norm(trace, divisor)
+}
+
+// Whether x has the smaller b, or the same b and the smaller a.
+pub spec fn wins_tie(x: Number, y: Number) -> Bool { x.b < y.b or (x.b == y.b and x.a < y.a) }
+
+// Whether the quotient leaves less than the other one, or as much and wins the tie.
+pub spec fn beats(trace: Int, x: Number, divisor: Number, quotient: Number, other: Number) -> Bool {
+  (left, other_left) = (left_by(trace, x, divisor, quotient), left_by(trace, x, divisor, other))
+  left < other_left or (left == other_left and wins_tie(quotient, other))
 }
 
 // Whether the list has every number's remainder, nothing else, and no repeats.

@@ -38,6 +38,10 @@ pub fn Point.div_rem(self, divisor: Point) -> Division fails DivisionByZero {
     result.remainder.value() == algebra.remainder_of(trace, @value(), divisor.value())
   }
 
+  claim if succeeds {
+    result.quotient.value() == algebra.quotient_of(trace, @value(), divisor.value())
+  }
+
   // No other quotient would leave less.
   claim if succeeds {
     every other: Number {

@@ -11,19 +11,65 @@ part of plane
 // overshoots.
 pub fn Point.div_rem_inward(self, divisor: Point) -> Division fails DivisionByZero {
   require divisor.lattice == @lattice
+  spec trace = @lattice.trace
+  spec x = @value()
+  spec d = divisor.value()
+
+  claim never panics except ["deep recursion"]
+  claim terminates
+  claim fails == (d == algebra.zero())
+  claim if succeeds { result.adds_up_to(self, divisor) }
+  claim if succeeds { result.remainder.norm_value() < divisor.norm_value() }
+
+  // If any quotient leaves less than the divisor without overshooting, this is the best of them.
+  claim if succeeds {
+    spec chosen = result.quotient.value()
+    every other: Number {
+      if algebra.is_inward(trace, x, d, other) {
+        algebra.is_inward(trace, x, d, chosen)
+          and (other == chosen or algebra.beats(trace, x, d, chosen, other))
+      }
+    }
+  }
+
+  // It's the same as `div_rem` if that doesn't overshoot, or if this does.
+  claim if succeeds {
+    spec (chosen, usual) = (result.quotient.value(), algebra.quotient_of(trace, x, d))
+    if not algebra.overshoots(trace, x, d, usual) or algebra.overshoots(trace, x, d, chosen) {
+      chosen == usual
+    }
+  }
 
   nearest = @div_rem(divisor)
+  spec center = nearest.quotient.value()
+  proof algebra.nearest_is_central(trace, x, d)
+  proof unfold algebra.overshoots(trace, x, d, center)
   reach = @norm()
   if @sub(nearest.remainder).norm().compare(reach) <= 0 { return nearest }
 
   // Only a quotient next to the nearest can leave less than the divisor. A tie goes to the first.
   var best = copy nearest, least = divisor.norm()
   for b in -1..2 {
+    invariant best.adds_up_to(self, divisor)
+    invariant algebra.is_best_before(trace, x, d, best.quotient.value(), least.value(), Number {
+      a: center.a - 1,
+      b: center.b + b,
+    })
+
     for a in -1..2 {
+      invariant best.adds_up_to(self, divisor)
+      invariant algebra.is_best_before(trace, x, d, best.quotient.value(), least.value(), Number {
+        a: center.a + a,
+        b: center.b + b,
+      })
+
       quotient = nearest.quotient.add(@lattice.point(a, b))
       multiple = quotient.mul(divisor)
       remainder = @sub(multiple)
       left = remainder.norm()
+      prove left.value() == algebra.left_by(trace, x, d, quotient.value())
+      prove (multiple.norm_value() > reach.value())
+        == algebra.overshoots(trace, x, d, quotient.value())
       if left.compare(least) < 0 and multiple.norm().compare(reach) <= 0 {
         best = Division { quotient, remainder }
         least = left
@@ -32,4 +78,26 @@ pub fn Point.div_rem_inward(self, divisor: Point) -> Division fails DivisionByZe
   }
 
   best
+}
+
+// Whether the quotient times the divisor, plus the remainder, is x, and both are on its lattice.
+pub spec fn Division.adds_up_to(self, x: Point, divisor: Point) -> Bool {
+  multiple = algebra.times(x.lattice.trace, @quotient.value(), divisor.value())
+  @quotient.lattice == x.lattice
+    and @remainder.lattice == x.lattice
+    and algebra.plus(multiple, @remainder.value()) == x.value()
+}
+
+// Wherever `div_rem` doesn't overshoot, the two divisions give the same answer.
+pub proof fn divisions_agree(x: Point, divisor: Point) {
+  require x.lattice == divisor.lattice
+  claim if x.div_rem(divisor) returns nearest and x.div_rem_inward(divisor) returns inward {
+    algebra.overshoots(x.lattice.trace, x.value(), divisor.value(), nearest.quotient.value())
+      or inward == nearest
+  }
+
+  if x.div_rem(divisor) returns nearest and x.div_rem_inward(divisor) returns inward {
+    inward.quotient.equals_by_value(nearest.quotient)
+    inward.remainder.equals_by_value(nearest.remainder)
+  }
 }

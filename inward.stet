@@ -40,6 +40,13 @@ pub fn Point.div_rem_inward(self, divisor: Point) -> Division fails DivisionByZe
     }
   }
 
+  // On the triangular lattice, it never overshoots.
+  claim if succeeds and @lattice == :triangular {
+    not algebra.overshoots(trace, x, d, result.quotient.value())
+  } by {
+    algebra.triangular_has_inward_quotient(x, d)
+  }
+
   nearest = @div_rem(divisor)
   spec center = nearest.quotient.value()
   proof algebra.nearest_is_central(trace, x, d)

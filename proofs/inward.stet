@@ -154,3 +154,109 @@ pub proof fn nearest_is_central(trace: Int, x: Number, divisor: Number) {
   only_zero_has_no_size(trace, divisor)
   nearest_leaves_half(trace, x, divisor)
 }
+
+// Whether `point` is less than 1 from x / scale, and no farther from the origin. This and what
+// follows are about the triangular lattice, whose trace is -1.
+spec fn is_just_inside(x: Number, scale: Int, point: Number) -> Bool {
+  opaque
+
+  norm(-1, scaled(scale, point)) <= norm(-1, x)
+    and norm(-1, minus(x, scaled(scale, point))) < scale * scale
+}
+
+// The squared length of i steps along 1 and j steps along 1 + ω.
+spec fn span(i: Int, j: Int) -> Int { i * i + i * j + j * j }
+
+// Where rounding both counts down would leave too much, there's room to round the smaller one up.
+proof fn smaller_count_can_round_up(i: Int, j: Int, s: Int, t: Int, scale: Int) {
+  require 0 <= i <= j, 0 <= s < scale, 0 <= t < scale, span(s, t) >= scale * scale
+  claim span(i + scale, j) <= span(i + s, j + t) and span(s - scale, t) < scale * scale
+
+  prove s + t >= scale
+  prove (2 * i + j) * (s + t) >= (2 * i + j) * scale
+  prove (j - i) * t >= 0
+}
+
+proof fn rounding_down_shortens(i: Int, j: Int, s: Int, t: Int) {
+  require i >= 0, j >= 0, s >= 0, t >= 0
+  claim span(i, j) <= span(i + s, j + t)
+}
+
+proof fn counts_are_just_inside(x: Number, scale: Int, i: Int, j: Int) {
+  require span(i * scale, j * scale) <= span(x.a - x.b, x.b)
+  require span(x.a - x.b - i * scale, x.b - j * scale) < scale * scale
+  claim is_just_inside(x, scale, Number { a: i + j, b: j })
+
+  unfold is_just_inside(x, scale, Number { a: i + j, b: j })
+}
+
+proof fn standard_has_point_inside(x: Number, scale: Int) {
+  require scale > 0, is_standard(-1, x)
+  claim any point: Number { is_just_inside(x, scale, point) }
+
+  (i, s) = ((x.a - x.b).floor_div(scale), (x.a - x.b).floor_mod(scale))
+  (j, t) = (x.b.floor_div(scale), x.b.floor_mod(scale))
+  if span(s, t) < scale * scale {
+    rounding_down_shortens(i * scale, j * scale, s, t)
+    counts_are_just_inside(x, scale, i, j)
+  } else if i <= j {
+    smaller_count_can_round_up(i * scale, j * scale, s, t, scale)
+    counts_are_just_inside(x, scale, i + 1, j)
+  } else {
+    smaller_count_can_round_up(j * scale, i * scale, t, s, scale)
+    counts_are_just_inside(x, scale, i, j + 1)
+  }
+}
+
+proof fn has_point_inside(x: Number, scale: Int) {
+  require scale > 0
+  decreases turns_to_standard(-1, x)
+  claim any point: Number { is_just_inside(x, scale, point) }
+
+  if is_standard(-1, x) {
+    standard_has_point_inside(x, scale)
+  } else {
+    has_point_inside(turned(-1, x), scale)
+    prove every point: Number {
+      if is_just_inside(turned(-1, x), scale, point) {
+        is_just_inside(x, scale, Number { a: point.b, b: point.b - point.a })
+      }
+    } by {
+      unfold is_just_inside(turned(-1, x), scale, point)
+      unfold is_just_inside(x, scale, Number { a: point.b, b: point.b - point.a })
+    }
+  }
+}
+
+proof fn point_inside_is_inward(x: Number, divisor: Number, point: Number) {
+  require norm(-1, divisor) > 0
+  require is_just_inside(times(-1, x, conjugate(-1, divisor)), norm(-1, divisor), point)
+  claim is_inward(-1, x, divisor, point)
+
+  (mirrored, scale, multiple) =
+    (conjugate(-1, divisor), norm(-1, divisor), times(-1, point, divisor))
+  unfold is_just_inside(times(-1, x, mirrored), scale, point)
+  unfold overshoots(-1, x, divisor, point)
+  unfold left_by(-1, x, divisor, point)
+  prove norm(-1, mirrored) == scale
+  prove times(-1, multiple, mirrored) == scaled(scale, point)
+  prove times(-1, minus(x, multiple), mirrored)
+    == minus(times(-1, x, mirrored), scaled(scale, point))
+  norms_multiply(-1, x, mirrored)
+  norms_multiply(-1, multiple, mirrored)
+  norms_multiply(-1, minus(x, multiple), mirrored)
+}
+
+pub proof fn triangular_has_inward_quotient(x: Number, divisor: Number) {
+  require divisor != zero()
+  claim any quotient: Number { is_inward(-1, x, divisor, quotient) }
+
+  (product, scale) = (times(-1, x, conjugate(-1, divisor)), norm(-1, divisor))
+  only_zero_has_no_size(-1, divisor)
+  has_point_inside(product, scale)
+  prove every point: Number {
+    if is_just_inside(product, scale, point) { is_inward(-1, x, divisor, point) }
+  } by {
+    if is_just_inside(product, scale, point) { point_inside_is_inward(x, divisor, point) }
+  }
+}

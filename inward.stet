@@ -50,21 +50,18 @@ pub fn Point.div_rem_inward(self, divisor: Point) -> Division fails DivisionByZe
   nearest = @div_rem(divisor)
   spec center = nearest.quotient.value()
   proof algebra.nearest_is_central(trace, x, d)
-  proof unfold algebra.overshoots(trace, x, d, center)
   reach = @norm()
   if @sub(nearest.remainder).norm().compare(reach) <= 0 { return nearest }
 
   // Only a quotient next to the nearest can leave less than the divisor. A tie goes to the first.
   var best = copy nearest, least = divisor.norm()
   for b in -1..2 {
-    invariant best.adds_up_to(self, divisor)
     invariant algebra.is_best_before(trace, x, d, best.quotient.value(), least.value(), Number {
       a: center.a - 1,
       b: center.b + b,
     })
 
     for a in -1..2 {
-      invariant best.adds_up_to(self, divisor)
       invariant algebra.is_best_before(trace, x, d, best.quotient.value(), least.value(), Number {
         a: center.a + a,
         b: center.b + b,

@@ -31,8 +31,6 @@ pub spec fn is_best_before(
 proof fn small_steps_are_neighbors(trace: Int, step: Number, scale: Int) {
   require trace == 0 or trace == -1, scale > 0, norm(trace, step) * scale < 3 * scale
   claim is_next_to(step, zero())
-
-  prove norm(trace, step) <= 2
 }
 
 // This follows from the parallelogram law.
@@ -55,12 +53,9 @@ proof fn only_neighbors_leave_little(
   require left_by(trace, x, divisor, other) < norm(trace, divisor)
   claim is_next_to(other, nearest)
 
-  unfold left_by(trace, x, divisor, nearest)
-  unfold left_by(trace, x, divisor, other)
   (left, other_left) =
     (minus(x, times(trace, nearest, divisor)), minus(x, times(trace, other, divisor)))
   step = minus(other, nearest)
-  prove minus(left, other_left) == times(trace, step, divisor)
   difference_is_bounded(trace, left, other_left)
   norms_multiply(trace, step, divisor)
   small_steps_are_neighbors(trace, step, norm(trace, divisor))
@@ -70,18 +65,6 @@ proof fn only_neighbors_leave_little(
 proof fn rounding_wins_ties(trace: Int, x: Number, scale: Int, step: Number) {
   require trace == 0 or trace == -1, scale > 0, is_next_to(step, zero()), wins_tie(step, zero())
   claim dot(trace, minus(x, scaled(scale, rounded(trace, x, scale))), step)
-    < scale * norm(trace, step)
-
-  (a, b) = (x.a.floor_mod(scale), x.b.floor_mod(scale))
-  error = minus(Number { a, b }, scaled(scale, nearest_corner(trace, a, b, scale)))
-  prove error == minus(x, scaled(scale, rounded(trace, x, scale)))
-  corner_wins_ties(trace, a, b, scale, step)
-}
-
-proof fn corner_wins_ties(trace: Int, a: Int, b: Int, scale: Int, step: Number) {
-  require trace == 0 or trace == -1, 0 <= a < scale, 0 <= b < scale
-  require is_next_to(step, zero()), wins_tie(step, zero())
-  claim dot(trace, minus(Number { a, b }, scaled(scale, nearest_corner(trace, a, b, scale))), step)
     < scale * norm(trace, step)
 }
 
@@ -93,9 +76,6 @@ proof fn left_after_step(trace: Int, x: Number, divisor: Number, quotient: Numbe
 
   claim left_by(trace, x, divisor, other)
     == left_by(trace, x, divisor, quotient) + scale * norm(trace, step) - dot(trace, error, step)
-
-  unfold left_by(trace, x, divisor, quotient)
-  unfold left_by(trace, x, divisor, other)
 }
 
 proof fn nearest_leaves_half(trace: Int, x: Number, divisor: Number) {
@@ -103,8 +83,6 @@ proof fn nearest_leaves_half(trace: Int, x: Number, divisor: Number) {
   claim 0 <= 2 * left_by(trace, x, divisor, quotient_of(trace, x, divisor)) <= norm(trace, divisor)
 
   nearest = quotient_of(trace, x, divisor)
-  only_zero_has_no_size(trace, divisor)
-  unfold left_by(trace, x, divisor, nearest)
   nearest_leaves_little(trace, x, divisor, nearest, minus(x, times(trace, nearest, divisor)))
 }
 
@@ -117,20 +95,14 @@ proof fn nearest_beats(trace: Int, x: Number, divisor: Number, other: Number) {
   claim is_next_to(other, nearest)
   claim other == nearest or beats(trace, x, divisor, nearest, other)
 
-  only_zero_has_no_size(trace, divisor)
   nearest_leaves_half(trace, x, divisor)
   only_neighbors_leave_little(trace, x, divisor, nearest, other)
   if wins_tie(other, nearest) {
-    rounding_wins_ties(
-      trace,
-      times(trace, x, conjugate(trace, divisor)),
-      norm(trace, divisor),
-      minus(other, nearest),
-    )
+    // The prover can do without this step, but it's the reason that there's no tie here.
+    product = times(trace, x, conjugate(trace, divisor))
+    rounding_wins_ties(trace, product, norm(trace, divisor), minus(other, nearest))
     left_after_step(trace, x, divisor, nearest, other)
   } else {
-    unfold left_by(trace, x, divisor, nearest)
-    unfold left_by(trace, x, divisor, other)
     nearest_leaves_least(trace, x, divisor, nearest, other)
   }
 }
@@ -151,7 +123,6 @@ pub proof fn nearest_is_central(trace: Int, x: Number, divisor: Number) {
     }
   }
 
-  only_zero_has_no_size(trace, divisor)
   nearest_leaves_half(trace, x, divisor)
 }
 
@@ -173,8 +144,6 @@ proof fn smaller_count_can_round_up(i: Int, j: Int, s: Int, t: Int, scale: Int) 
   claim span(i + scale, j) <= span(i + s, j + t) and span(s - scale, t) < scale * scale
 
   prove s + t >= scale
-  prove (2 * i + j) * (s + t) >= (2 * i + j) * scale
-  prove (j - i) * t >= 0
 }
 
 proof fn rounding_down_shortens(i: Int, j: Int, s: Int, t: Int) {
@@ -186,8 +155,6 @@ proof fn counts_are_just_inside(x: Number, scale: Int, i: Int, j: Int) {
   require span(i * scale, j * scale) <= span(x.a - x.b, x.b)
   require span(x.a - x.b - i * scale, x.b - j * scale) < scale * scale
   claim is_just_inside(x, scale, Number { a: i + j, b: j })
-
-  unfold is_just_inside(x, scale, Number { a: i + j, b: j })
 }
 
 proof fn standard_has_point_inside(x: Number, scale: Int) {
@@ -221,9 +188,6 @@ proof fn has_point_inside(x: Number, scale: Int) {
       if is_just_inside(turned(-1, x), scale, point) {
         is_just_inside(x, scale, Number { a: point.b, b: point.b - point.a })
       }
-    } by {
-      unfold is_just_inside(turned(-1, x), scale, point)
-      unfold is_just_inside(x, scale, Number { a: point.b, b: point.b - point.a })
     }
   }
 }
@@ -235,8 +199,6 @@ proof fn point_inside_is_inward(x: Number, divisor: Number, point: Number) {
 
   (mirrored, scale, multiple) =
     (conjugate(-1, divisor), norm(-1, divisor), times(-1, point, divisor))
-  unfold is_just_inside(times(-1, x, mirrored), scale, point)
-  unfold overshoots(-1, x, divisor, point)
   unfold left_by(-1, x, divisor, point)
   prove norm(-1, mirrored) == scale
   prove times(-1, multiple, mirrored) == scaled(scale, point)
@@ -252,7 +214,6 @@ pub proof fn triangular_has_inward_quotient(x: Number, divisor: Number) {
   claim any quotient: Number { is_inward(-1, x, divisor, quotient) }
 
   (product, scale) = (times(-1, x, conjugate(-1, divisor)), norm(-1, divisor))
-  only_zero_has_no_size(-1, divisor)
   has_point_inside(product, scale)
   prove every point: Number {
     if is_just_inside(product, scale, point) { is_inward(-1, x, divisor, point) }

@@ -34,14 +34,38 @@ demo/main.stet is a longer tour, which ends by drawing a tiling. Build it with `
 | `x.rotate()`, `x.rotations()`, `lattice.units()` | The next rotation, all of them, and the points at distance 1. |
 | `x.standard()` | The rotation whose angle is at least 0° and below 90° (square) or 60° (triangular). |
 | `x.div_rem(y)` | The nearest `quotient`, and the `remainder`. It fails with `DivisionByZero`. |
+| `x.div_rem_inward(y)` | The same, with the nearest quotient that doesn't overshoot. There's [one exception](#dividing-without-overshooting). |
 | `x.divides(y)`, `x.is_zero()`, `x.is_unit()`, `x.is_prime()` | Yes or no. |
 | `x.gcd(y)` | The greatest common divisor, as a standard representative. |
 | `x.factor()` | A `unit`, and `factors` that each have a standard `prime` and an `exponent`, smallest first. It fails with `ZeroHasNoFactorization`. |
-| `x.remainders()` | An iterator over the remainders that dividing by x can leave. It fails with `DivisionByZero`. |
+| `x.remainders()` | An iterator over the remainders that `div_rem(x)` can leave. It fails with `DivisionByZero`. |
 | `lattice.points_at(n)`, `points_at_big` | Every point whose norm is n, counterclockwise. A negative n has none. |
 | `two_squares(n)`, `two_squares_big` | Every (a, b) with a² + b² = n and 0 ≤ a ≤ b. |
 
-Combining points of different lattices is a mistake, and panics.
+Combining points of different lattices is a mistake, and panics, even if the divisor or modulus is zero.
+
+## Dividing without overshooting
+A quotient *overshoots* if it times the divisor is farther from the origin than the point that you divided. `div_rem` takes the nearest quotient, which overshoots about half the time. `div_rem_inward` takes the nearest that doesn't, which suits snapping a round pattern to a coarser grid. In both, a tie goes to the smaller b, and then the smaller a.
+
+```stet
+import local/plane { gaussian }
+
+fn main() {
+  (x, step) = (gaussian(47, 16), gaussian(10, 0))
+  (nearest, inward) = (x.div_rem(step), x.div_rem_inward(step))
+  Console.print("{nearest.quotient}, {nearest.remainder}")  // 5 + 2i, -3 - 4i
+  Console.print("{inward.quotient}, {inward.remainder}")    // 4 + 2i, 7 - 4i
+
+  snapped = inward.quotient.mul(step)
+  if snapped.norm().compare(x.norm()) > 0 {
+    Console.print("{x} would move outward")  // 5 + 19i is such a point.
+  } else {
+    Console.print("{x} snaps to {snapped}")  // 47 + 16i snaps to 40 + 20i
+  }
+}
+```
+
+**On the square lattice, it can still overshoot.** A remainder is always smaller than its divisor, and for a few points, every quotient that doesn't overshoot would leave too much. For 5 + 19i divided by 10, the nearest of them is i, which would leave 5 + 9i. There `div_rem_inward` answers as `div_rem` does, with 2i and 5 - i. With a step of 10, that's some 3 in 1,000 points of a round pattern. If no point may move outward, compare the norms, as above. It never happens on the triangular lattice.
 
 ## Calculating modulo a point
 x ≡ y (mod m) means that m divides x - y, and a *remainder modulo m* is one that `div_rem(m)` can leave. None of these calls lists the remainders or factors the modulus, so it can be large.
@@ -90,19 +114,23 @@ fn main() {
 | `x.label(m)` | The position of x's remainder in `m.remainders()`, counting from zero, as a `big.Integer`. |
 | `m.remainder_at(label)`, `remainder_at_big` | The remainder that has the label, or none if the label is negative or isn't below m's norm. |
 
-The `_big` forms take a `big.Integer` in place of an Int. A modulus of zero always fails with `DivisionByZero`, even in a list whose other conditions can't be met.
+The `_big` forms take a `big.Integer` in place of an Int. A modulus of zero fails with `DivisionByZero`, even in a list whose other conditions can't be met.
 
 ## Speed
 `factor`, `points_at` and `two_squares` have to factor a whole number, and the time for that depends on its second largest prime factor, not counting repeats. A pair of Ints typically takes a millisecond, and the hardest take a few seconds. Two prime factors of 25 digits take some ten seconds, and much larger ones are out of reach, so limit the size of any input from outside. A circle of a million points takes about a second.
 
 A number's length starts to matter at thousands of digits. Factoring 10000!, which has 35,660 digits, takes a second or two. `is_prime` takes some six seconds for a prime of 6,000 digits, and `gcd` two seconds for coordinates of 10,000. Those times grow much faster than the length.
 
+`div_rem_inward` takes some 0.02 ms for coordinates of 300 digits.
+
 With coordinates and an exponent of 300 digits, a power modulo a point takes some 7 ms, and the other calculations modulo a point take under 2 ms. So do 200 conditions with three-digit coordinates, and with 300 digits they take 0.3 s. At 10,000 digits, an inverse takes two seconds, and a power nearly a minute.
 
 ## What's proved
 These hold for numbers of any size:
 - `add`, `sub`, `neg`, `mul`, `pow`, `conjugate` and `norm` are exact. They never overflow or panic on points of one lattice, and nor do `standard`, `div_rem`, `divides` and `gcd`, given enough memory and stack.
-- Division fails only for a divisor of zero. Otherwise the quotient times the divisor, plus the remainder, is the original, and no other quotient leaves less. The remainder's norm is less than the divisor's, and at most a half (square) or a third (triangular) of it. Two points leave the same remainder exactly when they differ by a multiple of the divisor.
+- `div_rem` fails only for a divisor of zero. Otherwise the quotient times the divisor, plus the remainder, is the original, and no other quotient leaves less. The remainder's norm is less than the divisor's, and at most a half (square) or a third (triangular) of it. Two points leave the same remainder exactly when they differ by a multiple of the divisor.
+- `div_rem_inward` fails only for a divisor of zero. Otherwise the quotient times the divisor, plus the remainder, is the original, and the remainder's norm is less than the divisor's. If any quotient leaves that little without overshooting, it takes the nearest such, with ties as above. If none does, it takes `div_rem`'s. On the triangular lattice it never overshoots. It always ends, and never panics on points of one lattice, given enough memory and stack.
+- Wherever `div_rem`'s quotient doesn't overshoot, the two divisions give the same quotient and the same remainder.
 - A standard representative is a rotation of its point, and two points share one exactly when one is a rotation of the other. `rotations` and `units` list each turn of a whole circle, in order.
 - `divides` is true exactly for multiples. A gcd divides both points, and every common divisor divides it.
 - A point meets all of your conditions exactly when it's `solve`'s solution plus a multiple of its period, and `solve` returns none only when no point meets them. The period is standard and isn't zero, and the solution is a remainder modulo it.
@@ -120,7 +148,7 @@ These are proved for a norm n **provided that the test for ordinary primes accep
 - Each factor that `factor` lists is prime, and so is each point that `is_prime` accepts.
 
 These are proved **provided that Stet's `big` package gets the gcd of the modulus's two coordinates right**. That gcd is only tested, there and here.
-- `remainders` yields every remainder that dividing by the modulus can leave, exactly once, and nothing else. There are as many as its norm.
+- `remainders` yields every remainder that `div_rem` by the modulus can leave, exactly once, and nothing else. There are as many as its norm.
 - A point's label is the position of its remainder in `remainders`.
 
 ### Where the proofs stop
@@ -138,6 +166,6 @@ These are compared with searches and a plain model on small numbers. On large on
 - `is_prime` accepts every prime.
 - The searches for factors find one, so that `factor`, `points_at` and `two_squares` give an answer. That includes powers of a large prime, and long products of small ones.
 
-The calculations modulo a point are also compared with searches, and test/speed.stet checks that each takes under a second at 300 digits. No proof bounds their time.
+The inward division and the calculations modulo a point are also compared with searches, and test/speed.stet checks that each takes under a second at 300 digits. No proof bounds their time.
 
-Smaller tests cover which quotient wins a tie, that `remainders` starts with zero, that every operation on two points or on conditions refuses different lattices, `to_ints` and printing.
+Smaller tests cover which quotient wins a tie in `div_rem`, that `remainders` starts with zero, that every operation on two points or on conditions refuses different lattices, `to_ints` and printing.

@@ -8,6 +8,7 @@ fn main() {
   Console.print("{x} = ({division.quotient})({y}) + ({division.remainder})")
   Console.print("gcd(11 + 3i, 1 + 8i) = {gaussian(11, 3).gcd(gaussian(1, 8))}")
   Console.print("The standard rotation of {x} is {x.standard()}")
+  print_divisions()
 
   for lattice in Lattice.all {
     Console.print("\nOn the {lattice.name} lattice:")
@@ -19,6 +20,20 @@ fn main() {
   Console.print("\n1105 = {ways.join(" = ")}")
   print_modular()
   print_tiling(eisenstein(3, 1))
+}
+
+// The last of these has to overshoot, or its remainder wouldn't be smaller than the divisor.
+fn print_divisions() {
+  ten = gaussian(10, 0)
+  Console.print("\nDividing by {ten}:")
+  for x in [gaussian(19, 0), gaussian(47, 16), gaussian(5, 19)] {
+    (nearest, inward) = (x.div_rem(ten), x.div_rem_inward(ten))
+    Console.print("  {x} to the nearest is {nearest.quotient}, with {nearest.remainder} left")
+    Console.print("  {x} inward is {inward.quotient}, with {inward.remainder} left")
+    if inward.quotient.mul(ten).norm().compare(x.norm()) > 0 {
+      Console.print("  That overshoots, since no quotient farther in leaves less than {ten}")
+    }
+  }
 }
 
 fn print_modular() {

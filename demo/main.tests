@@ -10,6 +10,22 @@ test "the tour runs, and its tiling surrounds a 0 with each of the other remaind
   expect printed.contains("  1 2 3 4 5 6 0 1\n 3 4 5 6 0 1 2 3 4\n  6 0 1 2 3 4 5 6\n")
 }
 
+test "the tour shows the two divisions side by side" {
+  var stdout = FakeStdout.new()
+  _ = with Console = edit stdout, Log = FakeLog.new() { main() }
+  expect stdout.out.utf8_lossy().contains("""
+    Dividing by 10:
+      19 to the nearest is 2, with -1 left
+      19 inward is 1, with 9 left
+      47 + 16i to the nearest is 5 + 2i, with -3 - 4i left
+      47 + 16i inward is 4 + 2i, with 7 - 4i left
+      5 + 19i to the nearest is 2i, with 5 - i left
+      5 + 19i inward is 2i, with 5 - i left
+      That overshoots, since no quotient farther in leaves less than 10
+
+    """)
+}
+
 test "the tour calculates modulo a point, and draws its tiling with labels" {
   var stdout = FakeStdout.new()
   _ = with Console = edit stdout, Log = FakeLog.new() { main() }

@@ -126,24 +126,25 @@ A number's length starts to matter at thousands of digits. Factoring 10000!, whi
 With coordinates and an exponent of 300 digits, a power modulo a point takes some 7 ms, and the other calculations modulo a point take under 2 ms. So do 200 conditions with three-digit coordinates, and with 300 digits they take 0.3 s. At 10,000 digits, an inverse takes two seconds, and a power nearly a minute.
 
 ## What's proved
-These hold for numbers of any size:
-- `add`, `sub`, `neg`, `mul`, `pow`, `conjugate` and `norm` are exact. They never overflow or panic on points of one lattice, and nor do `standard`, `div_rem`, `divides` and `gcd`, given enough memory and stack.
-- `div_rem` fails only for a divisor of zero. Otherwise the quotient times the divisor, plus the remainder, is the original, and no other quotient leaves less. The remainder's norm is less than the divisor's, and at most a half (square) or a third (triangular) of it. Two points leave the same remainder exactly when they differ by a multiple of the divisor.
-- `div_rem_inward` fails only for a divisor of zero. Otherwise the quotient times the divisor, plus the remainder, is the original, and the remainder's norm is less than the divisor's. If any quotient leaves that little without overshooting, it takes the nearest such, with ties as above. If none does, it takes `div_rem`'s. On the triangular lattice it never overshoots. It always ends, and never panics on points of one lattice, given enough memory and stack.
+These hold for numbers of any size. What's said of a call goes for its `_big` form too.
+- `add`, `sub`, `neg`, `mul`, `pow`, `conjugate` and `norm` are exact, and never overflow.
+- Both divisions fail only for a divisor of zero. Otherwise the quotient times the divisor, plus the remainder, is the original, and the remainder's norm is less than the divisor's.
+- `div_rem` leaves the smallest remainder that any quotient could. Its norm is at most a half (square) or a third (triangular) of the divisor's. Two points leave the same remainder exactly when they differ by a multiple of the divisor.
+- `div_rem_inward` takes the nearest quotient that doesn't overshoot, and a tie goes to the smaller b, and then the smaller a. There's one exception, and only on the square lattice: if that remainder wouldn't be smaller than the divisor, it answers as `div_rem` does, **and overshoots**.
 - Wherever `div_rem`'s quotient doesn't overshoot, the two divisions give the same quotient and the same remainder.
-- A standard representative is a rotation of its point, and two points share one exactly when one is a rotation of the other. `rotations` and `units` list each turn of a whole circle, in order.
+- A standard representative is a rotation of its point, and two points share one exactly when one is a rotation of the other. `rotations` and `units` list every rotation once, counterclockwise.
 - `divides` is true exactly for multiples. A gcd divides both points, and every common divisor divides it.
 - A point meets all of your conditions exactly when it's `solve`'s solution plus a multiple of its period, and `solve` returns none only when no point meets them. The period is standard and isn't zero, and the solution is a remainder modulo it.
-- `inverse_mod` returns a remainder whose product with x is ≡ 1, whenever any point's is. `pow_mod` returns the remainder of the exact power. For an exponent of -n, it returns a remainder whose product with xⁿ is ≡ 1, whenever x has an inverse. A `NoInverse` has the gcd of x and the modulus.
-- `extended_gcd` gives the same gcd as `gcd`, and s·x + t·y equals it. s is `solve`'s solution of x·s ≡ gcd (mod y), unless y is zero. Then t is zero, and so is s if x is too. The multiples of an `lcm` are exactly the common multiples, and it's standard.
+- If x has an inverse, `inverse_mod` returns it, as a remainder. If not, it fails with `NoInverse`, which has the gcd of x and the modulus.
+- `pow_mod` returns the remainder of the exact power. For an exponent of -n, it returns the inverse of xⁿ, or fails as `inverse_mod` does.
+- `extended_gcd` gives the same gcd as `gcd`, and s·x + t·y equals it. s is `solve`'s solution of x·s ≡ gcd (mod y). If y is zero then t is zero, and if both points are zero then s is too.
+- The multiples of an `lcm` are exactly the common multiples of its two points, and it's standard.
 - Two points share a label exactly when they differ by a multiple of the modulus. A label is at least 0 and below the modulus's norm. `remainder_at` has an answer for just those labels, and turns a point's label into its remainder.
-- `solve`, `inverse_mod`, `pow_mod`, `label` and `remainder_at` fail with `DivisionByZero` exactly when a modulus is zero. They, `extended_gcd` and `lcm` always end, and never panic on points of one lattice, given enough memory and stack.
+- `solve`, `inverse_mod`, `pow_mod`, `label` and `remainder_at` fail with `DivisionByZero` exactly when a modulus is zero.
 - The factors and the unit that `factor` returns multiply back to exactly the original. The factors are standard, distinct, and in order of norm and then of angle.
 - Every point from `points_at` has the norm that you asked for. They're counterclockwise from the positive real axis, and none is repeated. Every pair from `two_squares` adds up and has 0 ≤ a ≤ b, and the pairs are in order with none repeated.
 
-What's said of a call here and below goes for its `_big` form too.
-
-These are proved for a norm n **provided that the test for ordinary primes accepts no composite divisor of n**. That test is itself only tested.
+These are proved **provided that the test for ordinary primes mistakes no divisor of your number, or of your point's norm, for a prime**. That test is itself only tested.
 - `points_at` and `two_squares` leave nothing out.
 - Each factor that `factor` lists is prime, and so is each point that `is_prime` accepts.
 
@@ -152,7 +153,10 @@ These are proved **provided that Stet's `big` package gets the gcd of the modulu
 - A point's label is the position of its remainder in `remainders`.
 
 ### Where the proofs stop
-They rely on the claims of `big` and of Stet's standard library, and they cover calls that return. `pow`, `standard` and `gcd` are also proved to end, so they return unless memory or stack runs out. That's all that the rule about sharing a standard takes for granted of `standard`. Nothing proves that `factor`, `is_prime`, `points_at`, `two_squares` or `remainders` ends, or that it doesn't panic.
+The rules above are about the answer, if a call gives one. They rely on the claims of `big` and of Stet's standard library. No proof says how long a call takes. On points of one lattice, and given enough memory and stack:
+- The arithmetic, `div_rem` and `divides` are proved never to panic.
+- `pow`, `standard`, `gcd`, `div_rem_inward` and every call under [Calculating modulo a point](#calculating-modulo-a-point) are proved to end, and never to panic.
+- Nothing proves that `factor`, `is_prime`, `points_at`, `two_squares` or `remainders` ends, or that it doesn't panic.
 
 ## What's checked on every call
 A failed check panics.
@@ -166,6 +170,6 @@ These are compared with searches and a plain model on small numbers. On large on
 - `is_prime` accepts every prime.
 - The searches for factors find one, so that `factor`, `points_at` and `two_squares` give an answer. That includes powers of a large prime, and long products of small ones.
 
-The inward division and the calculations modulo a point are also compared with searches, and test/speed.stet checks that each takes under a second at 300 digits. No proof bounds their time.
+The inward division and the calculations modulo a point are also compared with searches, and test/speed.stet checks that each takes under a second at 300 digits.
 
 Smaller tests cover which quotient wins a tie in `div_rem`, that `remainders` starts with zero, that every operation on two points or on conditions refuses different lattices, `to_ints` and printing.

@@ -9,6 +9,10 @@ expect two_squares(Int.min_value()) == []
 expect two_squares(Int.max_value()) == []
 expect two_squares(1 << 62) == [(0, 1 << 31)]
 
+// This is the prime 27! + 1.
+expect two_squares_big(integer("10888869450418352160768000001"))
+  == [(integer("36561206426201"), integer("97735089067740"))]
+
 expect Lattice.square.points_at(2)
   == [gaussian(1, 1), gaussian(-1, 1), gaussian(-1, -1), gaussian(1, -1)]
 

@@ -1,7 +1,7 @@
 import big { Integer }
 import plane { Factor, Factorization, Lattice, Point, ZeroHasNoFactorization, eisenstein, gaussian }
 import random
-import ./known { known_primes, ordinary_primes, whole }
+import ./known { integer, known_primes, ordinary_primes, whole }
 import ./model { grid, is_counterclockwise, spot }
 
 expect "{gaussian(30, 0).factor()}" == "(-1)(1 + i)^2(2 + i)(1 + 2i)(3)"
@@ -11,6 +11,10 @@ expect "{gaussian(0, -1).factor()}" == "-i"
 expect "{gaussian(1, 0).factor()}" == "1"
 expect gaussian(0, 0).factor() fails ZeroHasNoFactorization {}
 expect eisenstein(0, 0).factor() fails ZeroHasNoFactorization {}
+
+// This is the prime 27! + 1.
+expect "{whole(:triangular, integer("10888869450418352160768000001")).factor()}"
+  == "(-ω)(105980274732849 + 3341315869024ω)(105980274732849 + 102638958863825ω)"
 
 fn expect_factors_of(point: Point, factored: Factorization) {
   var product = factored.unit

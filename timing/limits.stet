@@ -1,0 +1,23 @@
+// Runs a call under a limit, for the programs that check how long calls take.
+import tasks
+
+data OverLimit { name: Text, limit: Duration, reason: tasks.StopReason }
+
+// Stops the call, and fails, once it has used this much of a processor's time. Unlike the time on
+// the clock, that doesn't grow when the machine is busy.
+pub fn limited<T: Copy + Owned, E: Copy>(
+  name: Str,
+  limit: Duration,
+  call: concurrent fn() -> T fails E,
+) -> T {
+  start = Clock.monotonic()
+  answer = tasks.isolated(
+    limits: tasks.Limits { cpu: :total(limit) },
+    call,
+  ) catch tasks.StopReport(report) {
+    fail OverLimit { name, limit, reason: report.reason }
+  }
+
+  Console.print("  {name}: {Clock.monotonic() - start}")
+  answer
+}

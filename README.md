@@ -162,12 +162,14 @@ The rules above are about the answer, if a call gives one. They rely on the clai
 A failed check panics.
 - What's left after `factor` has taken out its primes is a unit, so that no factor was missed.
 - Each large factor that a search finds does divide its number, and the searches drop none.
+- The square root of -1 or -3 that's used to split an ordinary prime is right.
 - The gcd of a point's coordinates divides its norm, in `factor` and `remainders`.
 
 ## What's only tested
 These are compared with searches and a plain model on small numbers. On large ones they're compared with primes that another program found, and with a formula for the number of points on a circle.
 - The test for ordinary primes, which is Baillie-PSW. That method is known to be right below 2⁶⁴. Above that, no number is known to fool it, but that isn't a theorem.
 - `is_prime` accepts every prime.
+- The square root that splits an ordinary prime is found.
 - The searches for factors find one, so that `factor`, `points_at` and `two_squares` give an answer. That includes powers of a large prime, and long products of small ones.
 
 The inward division and the calculations modulo a point are also compared with searches, and test/speed.stet checks that each takes under a second at 300 digits.

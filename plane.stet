@@ -26,6 +26,7 @@ import ./integers/factors as whole_factors { PrimePower, prime_powers }
 import ./integers/naturals { exact_quotient, modulo, nat, small_modulo }
 import ./integers/primality
 import ./integers/theory
+import ./integers/unity
 
 // A point as claims see it, with exact coordinates. Code never holds one.
 pub type Number = algebra.Number

@@ -71,19 +71,13 @@ fn Lattice.splitting(self, prime: Nat) -> Splitting {
   if prime == @ramified_prime() { return :ramified(turn.add(@point(1, 0))) }
 
   // Modulo one of the prime's two factors, `turn` equals a whole number of the same order, 4 or 6.
-  // That factor then divides their difference. A third or more of the bases give such a number.
-  exponent = (prime.div_rem(nat(@unit_count())) else panic("a lattice has units")).quotient
-  var base = 2
-  loop {
-    root = big.pow_mod(nat(base), exponent, prime) else panic("a prime isn't zero")
-    difference = @whole(root).sub(turn)
-    if modulo(difference.norm().magnitude, prime).is_zero() {
-      factor = difference.gcd(@whole(prime))
-      mirrored = factor.conjugate().standard()
-      proof algebra.gcd_has_norm(@trace, prime.value(), difference.value(), factor.value())
-      return :split(factor, mirrored)
-    }
+  // That factor then divides their difference.
+  root = if self == :square { unity.fourth_root(prime) } else { unity.sixth_root(prime) }
+  difference = @whole(root).sub(turn)
+  if not modulo(difference.norm().magnitude, prime).is_zero() { panic("a prime has such a root") }
 
-    base += 1
-  }
+  factor = difference.gcd(@whole(prime))
+  mirrored = factor.conjugate().standard()
+  proof algebra.gcd_has_norm(@trace, prime.value(), difference.value(), factor.value())
+  :split(factor, mirrored)
 }

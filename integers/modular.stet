@@ -25,6 +25,12 @@ pub fn Modulus.residue(self, x: Int) -> Residue {
   Residue { words: modulo(nat(x).shl(Size(64 * size)), @n).low_limbs(size) }
 }
 
+// Returns the number that a residue stands for.
+pub fn Modulus.to_nat(edit self, take x: Residue) -> Nat {
+  plain_one = Residue { words: nat(1).low_limbs(@n.limbs.size) }
+  Nat.from_limbs(@mul(x, plain_one).words)
+}
+
 // Returns the greatest common divisor of x and the modulus.
 pub fn Modulus.common_factor(self, x: Residue) -> Nat { x.gcd(@n) }
 

@@ -16,6 +16,7 @@ test "residues behave as big numbers do" (
   expect ring.sub(ring.from_nat(x.add(y)), right) == left
   expect ring.mul(left, right) == ring.from_nat(x.mul(y))
   expect ring.square(left) == ring.from_nat(x.mul(x))
+  expect ring.to_nat(left) == modulo(x, ring.n)
   expect ring.common_factor(left) == x.gcd(ring.n)
 }
 

@@ -115,7 +115,7 @@ fn passes_lucas(n: Nat) -> Bool {
 }
 
 // The Jacobi symbol (a / n), for a positive a and an odd n.
-fn jacobi(a: Int, n: Nat) -> Int {
+pub fn jacobi(a: Int, n: Nat) -> Int {
   // It depends only on n modulo 4a, which is still odd.
   var top = a, bottom = small_modulo(n, 4 * a), sign = 1
   while top != 0 {

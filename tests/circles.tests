@@ -16,6 +16,13 @@ expect two_squares_big(integer("10888869450418352160768000001"))
 expect Lattice.square.points_at(2)
   == [gaussian(1, 1), gaussian(-1, 1), gaussian(-1, -1), gaussian(1, -1)]
 
+test "an odd power of a prime that stays prime empties a circle, and an even one doesn't" {
+  expect Lattice.square.points_at(3000) == [] and two_squares(3000) == []
+  expect Lattice.square.points_at(9000).size == 16 and two_squares(9000) == [(30, 90), (54, 78)]
+  expect Lattice.triangular.points_at(686) == []
+  expect Lattice.triangular.points_at(1372).size == 24
+}
+
 fn angle(point: Point) -> F64 {
   stretch = if point.lattice == :square { 1.0 } else { F64(3).sqrt() }
   radians = (F64(spot(point).y) * stretch).atan2(F64(spot(point).x))

@@ -3,7 +3,7 @@
 # unoptimized, and the limits on time are for a built program.
 set -eu
 
-for name in long_primes prime_forms empty_circles; do
+for name in long_primes prime_forms empty_circles empty_forms; do
   stet build "timing/$name.stet" -o "tmp/$name"
   "tmp/$name"
 done

@@ -4,7 +4,8 @@ import tasks
 data OverLimit { name: Text, limit: Duration, reason: tasks.StopReason }
 
 // Stops the call, and fails, once it has used this much of a processor's time. Unlike the time on
-// the clock, that doesn't grow when the machine is busy.
+// the clock, that doesn't grow when the machine is busy. It does the same at 8 MB of memory, which
+// is some 200 times the longest number here.
 pub fn limited<T: Copy + Owned, E: Copy>(
   name: Str,
   limit: Duration,
@@ -12,7 +13,7 @@ pub fn limited<T: Copy + Owned, E: Copy>(
 ) -> T {
   start = Clock.monotonic()
   answer = tasks.isolated(
-    limits: tasks.Limits { cpu: :total(limit) },
+    limits: tasks.Limits { cpu: :total(limit), memory: 8 << 20 },
     call,
   ) catch tasks.StopReport(report) {
     fail OverLimit { name, limit, reason: report.reason }

@@ -20,7 +20,7 @@
 - Two squares are listed once, whatever their order and signs.
 - There's no limit on size or effort.
 - A prime takes about as long as others of its length, whatever its form, to factor, to write as two squares or to list its circle.
-- A circle may take as long as factoring its number, even if it's empty.
+- An empty circle may take as long as factoring its number, but needs little more time or memory than that.
 - A quotient overshoots if it times the divisor is farther from the origin than the point that I divided. Exactly as far is fine. The inward division, `div_rem_inward`, takes the nearest quotient that doesn't overshoot, unless that would break rule 1. Then it answers as `div_rem` does. It takes well under a second on coordinates of 300 digits.
 - When two quotients are equally near, in either division, the one with the smaller b wins, and then the one with the smaller a. So in a tie, dividing by a rotation of the divisor can leave a different remainder of the same size.
 - The order of `remainders` is fixed and starts with zero. A point's label is the position of its remainder in that list, counting from zero. A label that's negative, or not below the modulus's norm, has no remainder.

@@ -117,17 +117,16 @@ fn Lattice.standard_points_at(self, n: Integer) -> List<Point> {
 
   // Points factor uniquely, so each one is a product of one choice for each prime power in n.
   powers = prime_powers(n.magnitude)
-  choices = powers.map(power => @with_norm(power))
 
-  // The products multiply quickly, so this looks for a dead end before it makes any.
-  if choices.any(options => options.is_empty()) {
-    proof if whole_factors.are_prime(powers) { @dead_end_leaves_nothing(powers, choices) }
+  // Listing the choices can cost far more than factoring, so this looks for a dead end first.
+  if powers.find_where(power => @is_dead_end(power)) is some(at) {
+    proof if whole_factors.are_prime(powers) { @dead_end_leaves_nothing(powers, at) }
     return []
   }
 
   var points: List<Point> = [@point(1, 0)]
   proof @one_divides_all(points)
-  for at, options in choices {
+  for at, power in powers {
     invariant @are_at(whole_factors.product(powers[..at]), points)
 
     // This is why none is missing: each point of that norm is a multiple of a listed one.
@@ -136,11 +135,11 @@ fn Lattice.standard_points_at(self, n: Integer) -> List<Point> {
     }
 
     spec before = points
+    options = @with_norm(power)
     points = @products(points, options)
-    prove @are_at(powers[at].value(), options)
     proof if whole_factors.are_prime(powers) {
       whole_factors.exponent_is_exact(powers[..at + 1], at)
-      @products_divide_all(whole_factors.product(powers[..at]), powers[at], before, options, points)
+      @products_divide_all(whole_factors.product(powers[..at]), power, before, options, points)
     }
   }
 
@@ -181,8 +180,14 @@ fn sort_by_b(edit points: List<Point>) {
   points.dedup()
 }
 
+// Whether no point has just this power of an ordinary prime in its norm.
+fn Lattice.is_dead_end(self, power: PrimePower) -> Bool {
+  power.exponent % 2 == 1 and @is_inert(power.prime)
+}
+
 // Returns the points, up to rotation, whose norm is this power of an ordinary prime.
 fn Lattice.with_norm(self, power: PrimePower) -> List<Point> {
+  proved require power.exponent % 2 == 0 or not algebra.is_inert(@trace, power.prime.value())
   claim @are_at(power.value(), result)
   claim if theory.is_prime(power.prime.value()) { @are_all_options(power, result) }
 
@@ -191,7 +196,7 @@ fn Lattice.with_norm(self, power: PrimePower) -> List<Point> {
   proof theory.power_of_square(power.prime.value(), exponent / 2)
   proof theory.power_splits(power.prime.value(), exponent)
   options: List<Point> = match splitting {
-    :inert(prime) => if exponent % 2 == 0 { [prime.pow(exponent / 2)] } else { [] }
+    :inert(prime) => [prime.pow(exponent / 2)]
     :ramified(prime) => [prime.pow(exponent)]
     :split(first, second) =>
       List.filled_by(exponent + 1, count => first.pow(count).mul(second.pow(exponent - count)))

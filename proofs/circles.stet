@@ -104,9 +104,8 @@ proof fn Lattice.powers_are_all_options(
 
   require splitting.is_of(self, prime)
   require match splitting {
-    :inert(only) => exponent % 2 == 1
-      or (options.size == 1
-        and options[0].value() == algebra.power(@trace, only.value(), exponent / 2))
+    :inert(only) =>
+      options.size == 1 and options[0].value() == algebra.power(@trace, only.value(), exponent / 2)
     :ramified(root) =>
       options.size == 1 and options[0].value() == algebra.power(@trace, root.value(), exponent)
     :split(first, second) => options.size == exponent + 1 and every count, option in options {
@@ -172,15 +171,20 @@ spec fn Lattice.has_sectors_up_to(self, n: Int, count: Int, points: [Point]) -> 
   }
 }
 
-proof fn Lattice.dead_end_leaves_nothing(self, powers: [PrimePower], choices: [List<Point>]) {
+proof fn Lattice.dead_end_leaves_nothing(self, powers: [PrimePower], at: Int) {
   require whole_factors.are_prime(powers), whole_factors.is_increasing(powers)
-  require choices.size == powers.size,
-    every at, options in choices { @are_all_options(powers[at], options) }
-  require any options in choices { options.size == 0 }
-  claim every x: Number { algebra.norm(@trace, x) != whole_factors.product(powers) }
+  require 0 <= at < powers.size
 
-  if choices.find_where(options => options.size == 0) is some(at) {
+  spec power = powers[at]
+  spec n = whole_factors.product(powers)
+
+  require power.exponent % 2 == 1, algebra.is_inert(@trace, power.prime.value())
+
+  claim every x: Number { algebra.norm(@trace, x) != n } by {
     whole_factors.exponent_is_exact(powers, at)
+    if algebra.norm(@trace, x) == n {
+      algebra.inert_power_divides(@trace, power.prime.value(), power.exponent, x, n / power.value())
+    }
   }
 }
 

@@ -1,10 +1,10 @@
 # Notes
 
 ## Open questions about the spec
-- **May the inward division leave a remainder that isn't smaller than the divisor?** On the square lattice, sometimes every quotient that doesn't overshoot would. For 5 + 19i divided by 10, the nearest of them is i, which leaves 5 + 9i, of norm 106 against the divisor's 100. SPEC.md and rule 1 forbid that, and the ticket "Divide without overshooting" doesn't lift them. So on just those inputs `div_rem_inward` answers as `div_rem` does, here with 2i and 5 - i, **and overshoots**. A point at the rim of a pattern can then still leave it. If never overshooting matters more, rule 1 and SPEC.md need an exception for this division.
+None.
 
 ## Rules that must always hold
-1. The quotient times the divisor, plus the remainder, is the value that I divided, and the remainder is smaller than the divisor. That goes for both divisions.
+1. The quotient times the divisor, plus the remainder, is the value that I divided, and the remainder is smaller than the divisor. That goes for both divisions, even where the inward division must then overshoot.
 2. The listed factors and the unit multiply back to exactly my value, and each factor is prime.
 3. Values that differ only by a rotation of the lattice get the same standard representative, and no other values share it.
 4. A greatest common divisor divides both of my values, and everything else that divides both divides it.
@@ -21,7 +21,7 @@
 - There's no limit on size or effort.
 - A prime takes about as long as others of its length, whatever its form, to factor, to write as two squares or to list its circle.
 - An empty circle may take as long as factoring its number, but needs little more time or memory than that.
-- A quotient overshoots if it times the divisor is farther from the origin than the point that I divided. Exactly as far is fine. The inward division, `div_rem_inward`, takes the nearest quotient that doesn't overshoot, unless that would break rule 1. Then it answers as `div_rem` does. It takes well under a second on coordinates of 300 digits.
+- A quotient overshoots if it times the divisor is farther from the origin than the point that I divided. Exactly as far is fine. The inward division, `div_rem_inward`, takes the nearest quotient that doesn't overshoot, unless that would break rule 1. Then it answers as `div_rem` does, and overshoots. It takes well under a second on coordinates of 300 digits.
 - When two quotients are equally near, in either division, the one with the smaller b wins, and then the one with the smaller a. So in a tie, dividing by a rotation of the divisor can leave a different remainder of the same size.
 - The order of `remainders` is fixed and starts with zero. A point's label is the position of its remainder in that list, counting from zero. A label that's negative, or not below the modulus's norm, has no remainder.
 - A remainder modulo m is one that `div_rem` can leave when it divides by m itself, and not by its standard representative. So the inverse of 1 is 1 modulo 2, and -1 modulo -2.

@@ -65,7 +65,14 @@ fn main() {
 }
 ```
 
-**On the square lattice, it can still overshoot.** A remainder is always smaller than its divisor, and for a few points, every quotient that doesn't overshoot would leave too much. For 5 + 19i divided by 10, the nearest of them is i, which would leave 5 + 9i. There `div_rem_inward` answers as `div_rem` does, with 2i and 5 - i. With a step of 10, that's some 3 in 1,000 points of a round pattern. If no point may move outward, compare the norms, as above. It never happens on the triangular lattice.
+**On the square lattice, it can still overshoot.** A remainder is always smaller than its divisor, and for some points, every quotient that doesn't overshoot would leave too much. For 5 + 19i divided by 10, the nearest of them is i, which would leave 5 + 9i. There `div_rem_inward` answers as `div_rem` does, with 2i and 5 - i. It never happens on the triangular lattice.
+
+How many points of a round pattern move outward depends on the step, and on the radius. Some of them leave the pattern, as 295 + 54i does when it snaps to 300 + 100i. If no point may move outward, compare the norms, as above.
+
+| Step | Radius | Points | Move outward | Leave the pattern |
+|-:|-:|-:|-:|-:|
+| 10 | 100 | 31,417 | 96, or 3 in 1,000 | 4 |
+| 100 | 300 | 282,697 | 2,760, or 10 in 1,000 | 484 |
 
 ## Calculating modulo a point
 x ≡ y (mod m) means that m divides x - y, and a *remainder modulo m* is one that `div_rem(m)` can leave. None of these calls lists the remainders or factors the modulus, so it can be large.

@@ -81,6 +81,36 @@ test "the remainder stays smaller than the divisor, even if the quotient then ha
   expect gaussian(4, 19).div_rem_inward(gaussian(10, 0)) == answer(gaussian(0, 1), gaussian(4, 9))
 }
 
+test "a point at the rim of a round pattern can overshoot" {
+  (x, step, expected) = each(
+    (gaussian(295, 54), gaussian(100, 0), answer(gaussian(3, 1), gaussian(-5, -46))),
+    (gaussian(99, -5), gaussian(10, 0), answer(gaussian(10, -1), gaussian(-1, 5))),
+  )
+  expect x.div_rem_inward(step) == expected and overshoots(x, expected.quotient, step)
+}
+
+// Snaps a round pattern to a square grid. Returns how many points it has, how many of them move
+// outward, and how many leave it.
+fn snap_counts(step: Int, radius: Int) -> (Int, Int, Int) {
+  var total = 0, outward = 0, outside = 0
+  for x in grid(:square, radius) {
+    if spot(x).norm() > radius * radius { continue }
+    snapped = x.sub(x.div_rem_inward(gaussian(step, 0)).remainder)
+    total += 1
+    if spot(snapped).norm() > spot(x).norm() { outward += 1 }
+    if spot(snapped).norm() > radius * radius { outside += 1 }
+  }
+
+  (total, outward, outside)
+}
+
+// README.md gives these figures.
+test "how many points move outward depends on the step" {
+  set_time_limit(120s)
+  expect snap_counts(step: 10, radius: 100) == (31_417, 96, 4)
+  expect snap_counts(step: 100, radius: 300) == (282_697, 2760, 484)
+}
+
 test "the quotient is the one that a search of them all finds, unless that leaves too much" {
   lattice = each(Lattice.all)
   divisor = lattice.point(each(2, -3, 5, 10), each(0, -1, 2))

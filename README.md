@@ -39,7 +39,7 @@ demo/main.stet is a longer tour, which ends by drawing a tiling. Build it with `
 | `x.gcd(y)` | The greatest common divisor, as a standard representative. |
 | `x.factor()` | A `unit`, and `factors` that each have a standard `prime` and an `exponent`, smallest first. It fails with `ZeroHasNoFactorization`. |
 | `x.remainders()` | An iterator over the remainders that `div_rem(x)` can leave. It fails with `DivisionByZero`. |
-| `lattice.points_at(n)`, `points_at_big` | Every point whose norm is n, counterclockwise. A negative n has none. |
+| `lattice.points_at(n)`, `points_at_big` | Every point whose norm is n, counterclockwise. A negative n has none. There can be [too many for the memory](#memory). |
 | `two_squares(n)`, `two_squares_big` | Every (a, b) with a² + b² = n and 0 ≤ a ≤ b. |
 
 Combining points of different lattices is a mistake, and panics, even if the divisor or modulus is zero.
@@ -124,13 +124,36 @@ fn main() {
 The `_big` forms take a `big.Integer` in place of an Int. A modulus of zero fails with `DivisionByZero`, even in a list whose other conditions can't be met.
 
 ## Speed
-`factor`, `points_at` and `two_squares` have to factor a whole number, and the time for that depends on its second largest prime factor, not counting repeats. A pair of Ints typically takes a millisecond, and the hardest take a few seconds. Two prime factors of 25 digits take some ten seconds, and much larger ones are out of reach, so limit the size of any input from outside. A circle of a million points takes about a second.
+`factor`, `points_at` and `two_squares` have to factor a whole number, and the time for that depends on its second largest prime factor, not counting repeats. A pair of Ints typically takes a millisecond, and the hardest take a few seconds. Two prime factors of 25 digits take some ten seconds, and much larger ones are out of reach, so limit the size of any input from outside.
 
 A number's length starts to matter at thousands of digits. Factoring 10000!, which has 35,660 digits, takes a second or two. `is_prime` takes some six seconds for a prime of 6,000 digits, and `gcd` two seconds for coordinates of 10,000. Those times grow much faster than the length.
 
 `div_rem_inward` takes some 0.02 ms for coordinates of 300 digits.
 
 With coordinates and an exponent of 300 digits, a power modulo a point takes some 7 ms, and the other calculations modulo a point take under 2 ms. So do 200 conditions with three-digit coordinates, and with 300 digits they take 0.3 s. At 10,000 digits, an inverse takes two seconds, and a power nearly a minute.
+
+## Memory
+**A short number's circle can fill the memory, even if it factors at once.** `points_at` and `two_squares` build their whole answer, and have no limit on its size. The product of the 22 primes from 5 to 229 that leave 1 modulo 4 has just 42 digits, but its 16,777,216 points on the square lattice take 2.7 GB. Each further such prime doubles that.
+
+The count of points follows from the number's ordinary prime factors. Start with the number of rotations, and then for each prime, with its exponent e:
+
+| Square lattice, from 4 | Triangular lattice, from 6 | What it does to the count |
+|-|-|-|
+| It leaves 1 modulo 4 | It leaves 1 modulo 3 | Multiplies it by e + 1 |
+| It leaves 3 modulo 4 | It leaves 2 modulo 3 | Nothing if e is even, and makes it zero if e is odd |
+| It's 2 | It's 3 | Nothing |
+
+So 9000 = 2³·3²·5³ has 4·4 = 16 points on the square lattice, and 1372 = 2²·7³ has 6·4 = 24 on the triangular one.
+
+While a circle is built, each point takes some 170 bytes, and a million take about a second. For a long number, add 0.55 bytes a point for each of its digits: the 40,004 points of 10¹⁰⁰⁰⁰ take 220 MB. `two_squares` has about an eighth as many pairs as the square circle has points, and needs about a third of the memory.
+
+**An Int is always safe,** and so is a number of up to 30 digits if you can spare 150 MB:
+
+| Number | Most points, square | Most points, triangular | Memory |
+|-|-:|-:|-:|
+| Any Int (below 2⁶³) | 18,432 | 23,040 | 4 MB |
+| Up to 30 digits | 786,432 | 884,736 | 150 MB |
+| Up to 40 digits | 17,694,720 | 21,233,664 | 3 GB |
 
 ## What's proved
 These hold for numbers of any size. What's said of a call goes for its `_big` form too.

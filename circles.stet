@@ -40,7 +40,8 @@ pub fn Lattice.points_at(self, squared_distance: Int) -> List<Point> {
   @points_at_big(Integer.from_int(squared_distance))
 }
 
-// The same as `points_at`, for a number of any size. It factors that number.
+// The same as `points_at`, for a number of any size. It factors that number, and beyond some 30
+// digits the points can take gigabytes (see Memory in README.md).
 pub fn Lattice.points_at_big(self, squared_distance: Integer) -> List<Point> {
   spec n = squared_distance.value()
 
@@ -85,7 +86,8 @@ pub fn two_squares(n: Int) -> List<(Int, Int)> {
   })
 }
 
-// The same as `two_squares`, for a number of any size. It factors that number.
+// The same as `two_squares`, for a number of any size. It factors that number, and beyond some 40
+// digits the pairs can take gigabytes (see Memory in README.md).
 pub fn two_squares_big(n: Integer) -> List<(Integer, Integer)> {
   claim every way in result { is_way(n.value(), way.0.value(), way.1.value()) }
   claim every i in 0..result.size {

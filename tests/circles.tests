@@ -1,6 +1,7 @@
 import big { Integer }
 import math { tau }
 import plane { Lattice, Point, gaussian, two_squares, two_squares_big }
+import /integers/primality { primes_below }
 import ./known { integer, ordinary_primes }
 import ./model { grid, is_counterclockwise, spot }
 
@@ -153,4 +154,38 @@ test "a long number whose many primes are all small has its two squares" {
   }
 
   expect two_squares_big(root.mul(root).mul_int(5)) == [(root, root.mul_int(2))]
+}
+
+// Returns the most divisors that a product of the primes can have, if it's below the limit. Larger
+// exponents go best on smaller primes, so none needs to be above the one before it.
+fn most_divisors(primes: [Int], limit: i128, last_exponent: Int) -> Int {
+  var most = 1, room = limit
+  for exponent in 1..=last_exponent {
+    if room <= primes[0] { break }
+    room = (room + primes[0] - 1) / primes[0]
+    most = max(most, (exponent + 1) * most_divisors(primes[1..], room, exponent))
+  }
+
+  most
+}
+
+fn most_points_below(lattice: Lattice, limit: Integer) -> Int {
+  modulus = if lattice == :square { 4 } else { 3 }
+  splitting = primes_below(300).filter(prime => prime % modulus == 1)
+  lattice.units().size * most_divisors(splitting, limit.to_i128() else never, 127)
+}
+
+// README.md gives these as the sizes that are always safe.
+test "no Int has a larger circle than these" {
+  (lattice, n, size) = each(
+    (Lattice.square, 8_296_363_988_934_653_125, 18_432),
+    (Lattice.triangular, 8_962_288_671_176_430_499, 23_040),
+  )
+  expect lattice.points_at(n).size == size
+  expect most_points_below(lattice, integer("2").pow(63)) == size
+}
+
+test "no number of 30 digits has a circle of a million points" {
+  expect most_points_below(:square, integer("10").pow(30)) == 786_432
+  expect most_points_below(:triangular, integer("10").pow(30)) == 884_736
 }

@@ -124,9 +124,38 @@ fn main() {
 The `_big` forms take a `big.Integer` in place of an Int. A modulus of zero fails with `DivisionByZero`, even in a list whose other conditions can't be met.
 
 ## Speed
-`factor`, `points_at` and `two_squares` have to factor a whole number, and the time for that depends on its second largest prime factor, not counting repeats. A pair of Ints typically takes a millisecond, and the hardest take a few seconds. Two prime factors of 25 digits take some ten seconds, and much larger ones are out of reach, so limit the size of any input from outside.
+`factor`, `points_at` and `two_squares` have to factor a whole number. For `factor` that's the point's norm, which has twice as many digits as its coordinates. **The time grows with the size of the number's second largest prime factor, and with its whole length, and the two multiply.** The search also depends on luck, so each entry below has a typical time, and then in brackets the slowest of 5 to 30 random tries. None is a guarantee. All times are for a built program.
 
-A number's length starts to matter at thousands of digits. Factoring 10000!, which has 35,660 digits, takes a second or two. `is_prime` takes some six seconds for a prime of 6,000 digits, and `gcd` two seconds for coordinates of 10,000. Those times grow much faster than the length.
+| Second largest prime | In a number of 100 digits | 300 digits | 1,000 digits |
+|-|-|-|-|
+| 10 digits | 0.02 s (0.04 s) | 0.05 s (0.1 s) | 0.4 s (0.8 s) |
+| 15 digits | 0.1 s (1 s) | 0.7 s (3 s) | 6 s (25 s) |
+| 20 digits | 3 s (40 s) | 15 s (50 s) | 100 s (3 min) |
+| 25 digits | 1 min (2 min) | 2 min (4 min) | 9 min, in one try |
+
+Repeats of a prime count toward the length, unless the whole number is a power. Take the primes p = 10²⁴ + 177 and q = 2·10²⁴ + 17, and the Gaussian primes x = 874612633 + 784248712i and y = 110495042 + 745276187i, whose norms have 19 and 18 digits.
+
+| Call | Digits | Time |
+|-|-:|-:|
+| Two squares of p·q | 49 | 9 s |
+| Two squares of p²⁰·q | 505 | 3 min |
+| Two squares of (p·q)²⁰ | 967 | 10 s |
+| The triangular circle of (2¹²⁷⁹ - 1)·q | 410 | 2 min |
+| The factors of x·y | 36, in the norm | 0.5 s |
+| The factors of x¹⁰⁰·y | 1,832, in the norm | 2 min |
+
+**Limit input from outside by its length.** You can't see its factors beforehand, so allow for the hard case, which is two primes of half that length. A limit of 30 digits, or 15 for the coordinates that you give `factor`, keeps a call to about a second, and [its memory](#memory) to 150 MB. A pair of Ints typically factors in a millisecond, but its norm can have 39 digits, so the hardest take a few seconds.
+
+| Length | 30 digits | 40 digits | 50 digits | 60 digits |
+|-|-|-|-|-|
+| Two primes of half of it | 0.04 s (0.15 s) | 1 s (5 s) | 13 s (35 s) | 80 s (over 15 min) |
+
+A number that needs no search can be far longer:
+- A prime takes about as long as others of its length, whatever its form. To factor it, write it as two squares or list its circle takes under a second at 2,000 digits, and some three seconds at 4,000.
+- Factoring 10000!, which has 35,660 digits and only small primes, takes a second or two.
+- An empty circle takes as long as factoring its number, and no more memory. That's three seconds for 3·10¹⁰⁰⁰⁰⁰ on the square lattice.
+
+`is_prime` takes some six seconds for a prime of 6,000 digits, and `gcd` two seconds for coordinates of 10,000. All these times grow much faster than the length.
 
 `div_rem_inward` takes some 0.02 ms for coordinates of 300 digits.
 
@@ -199,9 +228,11 @@ A failed check panics.
 These are compared with searches and a plain model on small numbers. On large ones they're compared with primes that another program found, and with a formula for the number of points on a circle.
 - The test for ordinary primes, which is Baillie-PSW. That method is known to be right below 2⁶⁴. Above that, no number is known to fool it, but that isn't a theorem.
 - `is_prime` accepts every prime.
-- The square root that splits an ordinary prime is found.
+- A right square root of -1 or -3 is found for each ordinary prime that splits.
 - The searches for factors find one, so that `factor`, `points_at` and `two_squares` give an answer. That includes powers of a large prime, and long products of small ones.
 
 The inward division and the calculations modulo a point are also compared with searches, and test/speed.stet checks that each takes under a second at 300 digits.
+
+The programs in timing/, which test/timing.sh runs, check that primes of many forms take about as long as an ordinary one, and that empty circles cost about what factoring does. The largest circles under [Memory](#memory) were found by a search, which is a test. The other times, and the figures for memory, were measured by hand.
 
 Smaller tests cover which quotient wins a tie in `div_rem`, that `remainders` starts with zero, that every operation on two points or on conditions refuses different lattices, `to_ints` and printing.

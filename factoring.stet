@@ -27,8 +27,8 @@ pub spec fn is_listed_before(x: Point, y: Point) -> Bool {
     or (x.norm_value() == y.norm_value() and algebra.has_smaller_angle(x.value(), y.value()))
 }
 
-// Factors the point into primes. A unit has none. The time depends on the second largest prime
-// factor of the norm, not counting repeats, and grows quickly with it.
+// Factors the point into primes. A unit has none. The time grows quickly with the norm's second
+// largest prime factor, and also with its length (see Speed in README.md).
 pub fn Point.factor(self) -> Factorization fails ZeroHasNoFactorization {
   spec trace = @lattice.trace
 

@@ -16,20 +16,10 @@ None.
 10. Wherever `div_rem`'s quotient doesn't overshoot, the two divisions give the same quotient and the same remainder.
 
 ## Other rules
-- The pair (a, b) on the triangular lattice is a + bω, with ω at 120°.
-- Two squares are listed once, whatever their order and signs.
-- There's no limit on size or effort.
-- A prime takes about as long as others of its length, whatever its form, to factor, to write as two squares or to list its circle.
-- An empty circle may take as long as factoring its number, but needs little more time or memory than that.
-- A quotient overshoots if it times the divisor is farther from the origin than the point that I divided. Exactly as far is fine. The inward division, `div_rem_inward`, takes the nearest quotient that doesn't overshoot, unless that would break rule 1. Then it answers as `div_rem` does, and overshoots. It takes well under a second on coordinates of 300 digits.
-- When two quotients are equally near, in either division, the one with the smaller b wins, and then the one with the smaller a. So in a tie, dividing by a rotation of the divisor can leave a different remainder of the same size.
-- The order of `remainders` is fixed and starts with zero. A point's label is the position of its remainder in that list, counting from zero. A label that's negative, or not below the modulus's norm, has no remainder.
-- A remainder modulo m is one that `div_rem` can leave when it divides by m itself, and not by its standard representative. So the inverse of 1 is 1 modulo 2, and -1 modulo -2.
-- A condition a·x ≡ b (mod m) can have any a, even zero, and moduli may share factors. The period is a standard representative, and the solution is a remainder modulo the period. Every point meets an empty list.
-- The inverse of x is the remainder y for which x·y ≡ 1. If there's none, the failure gives the gcd of x and the modulus. Modulo a unit, every point's inverse is zero.
-- A power modulo m is a remainder. A negative exponent means that power of the inverse, and fails as the inverse does. The exponent zero gives the remainder of 1, whatever x is.
-- In the combination s·x + t·y = gcd, s is the solution of the condition x·s ≡ gcd (mod y). If y is zero then t is zero, and if both are zero then s is too.
-- A least common multiple is a standard representative, and is zero if either point is.
-- A modulus of zero fails as dividing by zero does, even in a list whose other conditions can't be met. That's a different outcome from having no solution, no inverse or no such label.
-- A call that both mixes lattices and has a modulus or divisor of zero panics.
-- Solving, inverses, powers, combinations, common multiples and labels each take under a second on coordinates and exponents of 300 digits, even if the modulus is too hard to factor. So does a list of 200 conditions with three-digit coordinates.
+- No call gives up, however much effort its answer takes.
+- A remainder modulo m comes from dividing by m itself, and not by its standard representative. In a tie, a rotation of m can leave a different remainder of the same size, so the inverse of 1 is 1 modulo 2, and -1 modulo -2.
+- The order of `remainders` is fixed, so a point's label never changes.
+- A condition a·x ≡ b (mod m) can have any a, even zero, and moduli may share factors. Every point meets an empty list.
+- Modulo a unit, every point's inverse is zero.
+- In a power modulo m, the exponent zero gives the remainder of 1, whatever the point is.
+- The inward division and each calculation modulo a point have to take under a second on coordinates and exponents of 300 digits, even if the modulus is too hard to factor, and the division well under that. A list of 200 conditions with three-digit coordinates also gets a second.

@@ -156,13 +156,13 @@ test "a long number whose many primes are all small has its two squares" {
   expect two_squares_big(root.mul(root).mul_int(5)) == [(root, root.mul_int(2))]
 }
 
-// Returns the most divisors that a product of the primes can have, if it's below the limit. Larger
-// exponents go best on smaller primes, so none needs to be above the one before it.
-fn most_divisors(primes: [Int], limit: i128, last_exponent: Int) -> Int {
+// Returns the most divisors that a product of the primes can have, if it's at most the limit.
+// Larger exponents go best on smaller primes, so none needs to be above the one before it.
+fn most_divisors(primes: [Int], limit: Integer, last_exponent: Int) -> Int {
   var most = 1, room = limit
   for exponent in 1..=last_exponent {
-    if room <= primes[0] { break }
-    room = (room + primes[0] - 1) / primes[0]
+    room = room.div_rem_floor(Integer.from_int(primes[0]))?.quotient else never
+    if room.is_zero() { break }
     most = max(most, (exponent + 1) * most_divisors(primes[1..], room, exponent))
   }
 
@@ -172,7 +172,7 @@ fn most_divisors(primes: [Int], limit: i128, last_exponent: Int) -> Int {
 fn most_points_below(lattice: Lattice, limit: Integer) -> Int {
   modulus = if lattice == :square { 4 } else { 3 }
   splitting = primes_below(300).filter(prime => prime % modulus == 1)
-  lattice.units().size * most_divisors(splitting, limit.to_i128() else never, 127)
+  lattice.units().size * most_divisors(splitting, limit.sub_int(1), limit.magnitude.bit_length())
 }
 
 // README.md gives these as the sizes that are always safe.
@@ -188,4 +188,9 @@ test "no Int has a larger circle than these" {
 test "no number of 30 digits has a circle of a million points" {
   expect most_points_below(:square, integer("10").pow(30)) == 786_432
   expect most_points_below(:triangular, integer("10").pow(30)) == 884_736
+}
+
+test "a number of 40 digits can have a circle of some twenty million points" {
+  expect most_points_below(:square, integer("10").pow(40)) == 17_694_720
+  expect most_points_below(:triangular, integer("10").pow(40)) == 21_233_664
 }

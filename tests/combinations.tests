@@ -7,6 +7,9 @@ expect gaussian(11, 3).extended_gcd(gaussian(1, 8))
 expect eisenstein(7, 0).extended_gcd(eisenstein(5, 4))
   == Combination { gcd: eisenstein(3, 1), s: eisenstein(0, 1), t: eisenstein(-1, -2) }
 
+expect eisenstein(0, -3).extended_gcd(eisenstein(0, 0))
+  == Combination { gcd: eisenstein(3, 0), s: eisenstein(1, 1), t: eisenstein(0, 0) }
+
 expect gaussian(11, 3).lcm(gaussian(1, 8)) == gaussian(13, 39)
 expect eisenstein(7, 0).lcm(eisenstein(5, 4)) == eisenstein(14, 7)
 

@@ -7,6 +7,11 @@ expect gaussian(27, -23).div_rem(gaussian(8, 1))
 expect gaussian(1, 2).div_rem(gaussian(0, 0)) fails DivisionByZero {}
 expect eisenstein(0, 0).div_rem(eisenstein(0, 0)) fails DivisionByZero {}
 
+test "dividing by zero says what went wrong" {
+  message = ("{gaussian(1, 2).div_rem(gaussian(0, 0))}") catch failure { "{failure}" }
+  expect message == "can't divide by zero"
+}
+
 test "a tie goes to the quotient with the smaller coordinates" {
   expect gaussian(1, 1).div_rem(gaussian(2, 0)).quotient == gaussian(0, 0)
   expect gaussian(-1, -1).div_rem(gaussian(2, 0)).quotient == gaussian(-1, -1)

@@ -6,6 +6,12 @@ expect eisenstein(3, 0).gcd(eisenstein(1, -1)) == eisenstein(2, 1)
 expect gaussian(0, 0).gcd(gaussian(0, -4)) == gaussian(4, 0)
 expect gaussian(0, 0).gcd(gaussian(0, 0)) == gaussian(0, 0)
 
+test "a high power of a prime divides only what has all of it" {
+  power = gaussian(2, 1).pow(200)
+  expect power.divides(gaussian(5, 0).pow(200))
+  expect not power.divides(gaussian(5, 0).pow(199))
+}
+
 test "the common divisors of two points are the divisors of their gcd" {
   points = grid(each(Lattice.all), 4)
   spots = points.map(spot)

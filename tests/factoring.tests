@@ -9,12 +9,19 @@ expect "{eisenstein(42, 0).factor()}" == "(-1 - ω)(2 + ω)^2(2)(3 + ω)(3 + 2ω
 expect "{gaussian(3, 4).factor()}" == "(2 + i)^2"
 expect "{gaussian(0, -1).factor()}" == "-i"
 expect "{gaussian(1, 0).factor()}" == "1"
+expect "{eisenstein(-1, -1).factor()}" == "-1 - ω"
+expect "{eisenstein(-12, 0).factor()}" == "(ω)(2 + ω)^2(2)^2"
 expect gaussian(0, 0).factor() fails ZeroHasNoFactorization {}
 expect eisenstein(0, 0).factor() fails ZeroHasNoFactorization {}
 
 // This is the prime 27! + 1.
 expect "{whole(:triangular, integer("10888869450418352160768000001")).factor()}"
   == "(-ω)(105980274732849 + 3341315869024ω)(105980274732849 + 102638958863825ω)"
+
+test "factoring zero says what went wrong" {
+  message = ("{gaussian(0, 0).factor()}") catch failure { "{failure}" }
+  expect message == "zero can't be factored into primes"
+}
 
 fn expect_factors_of(point: Point, factored: Factorization) {
   var product = factored.unit

@@ -21,6 +21,15 @@ test "a modulus with too many remainders to list has labels" {
   expect modulus.remainder_at_big(side.mul(side)) is none
 }
 
+test "a long modulus whose coordinates share a factor numbers its remainders row by row" {
+  scale = integer("10").pow(40)
+  modulus = whole(:triangular, scale).mul(eisenstein(-6, 4))
+  var remainders = modulus.remainders()
+  for a in 0..3 { expect remainders.next() == eisenstein(a, 0) }
+  expect eisenstein(0, 1).label(modulus) == scale.mul_int(38)
+  expect eisenstein(-1, 0).label(modulus) == scale.mul_int(38).sub_int(1)
+}
+
 test "a label is a position in the list of remainders" {
   lattice = each(Lattice.all)
   for modulus in grid(lattice, 6).filter(point => not point.is_zero()) {

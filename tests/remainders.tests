@@ -10,6 +10,22 @@ test "the remainders modulo 3 + ω are a hexagon and its center" {
   expect Set.of(eisenstein(3, 1).remainders().list()) == Set.of(expected)
 }
 
+test "the remainders come in a fixed order" {
+  expect "{eisenstein(4, 2).remainders().list()}"
+    == "[0, 1, 2ω, 1 + 2ω, 2 + 2ω, -1, ω, 1 + ω, 2 + ω, -1 - ω, -ω, -1 + ω]"
+  expect "{gaussian(-2, -2).remainders().list()}" == "[0, 1, -2i, -1, i, -1 - i, -i, 1 - i]"
+}
+
+test "a finished iterator stays finished, and a copy keeps its own place" {
+  var original = gaussian(2, 0).remainders()
+  expect original.next() == gaussian(0, 0)
+  var copied = copy original
+  for (a, b) in [(1, 0), (0, 1), (1, 1)] { expect original.next() == gaussian(a, b) }
+  expect original.next() is none
+  expect original.next() is none
+  expect copied.next() == gaussian(1, 0)
+}
+
 test "every point is congruent to just one listed remainder, which is the one that it leaves" {
   lattice = each(Lattice.all)
   for modulus in grid(lattice, 4).filter(point => not point.is_zero()) {

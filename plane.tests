@@ -1,9 +1,5 @@
-// The tests of the public interface are in tests/.
-import ./tests/model { Pair, grid, spot }
-
-test "the primes are the points that have no smaller divisor" {
-  for point in grid(each(Lattice.all), 15) { expect point.is_prime() == spot(point).is_prime() }
-}
+// The tests that need the package's private names. Those of the public interface are in tests/.
+import ./tests/inputs { Pair }
 
 test "an ordinary prime is a rotation of the product of the primes that it breaks into" {
   lattice = each(Lattice.all)

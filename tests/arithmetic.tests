@@ -1,6 +1,7 @@
 import big { Integer }
 import plane { Lattice, eisenstein, gaussian }
-import ./model { Pair, Spot, grid, spot }
+import ./inputs { Pair, grid }
+import ./model { Spot, spot }
 
 expect gaussian(0, 1).mul(gaussian(0, 1)) == gaussian(-1, 0)
 expect eisenstein(0, 1).mul(eisenstein(0, 1)) == eisenstein(-1, -1)

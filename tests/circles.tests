@@ -2,8 +2,9 @@ import big { Integer }
 import math { tau }
 import plane { Lattice, Point, gaussian, two_squares, two_squares_big }
 import /integers/primality { primes_below }
+import ./inputs { grid }
 import ./known { integer, ordinary_primes }
-import ./model { grid, is_counterclockwise, spot }
+import ./model { is_counterclockwise, spot }
 
 expect two_squares(325) == [(1, 18), (6, 17), (10, 15)]
 expect two_squares(Int.min_value()) == []

@@ -1,5 +1,6 @@
 import plane { Combination, Condition, Lattice, eisenstein, gaussian }
-import ./model { Pair, grid, spot }
+import ./inputs { Pair, grid }
+import ./model { spot }
 
 expect gaussian(11, 3).extended_gcd(gaussian(1, 8))
   == Combination { gcd: gaussian(2, 1), s: gaussian(-1, -1), t: gaussian(2, -1) }

@@ -1,5 +1,6 @@
 import plane { Condition, DivisionByZero, Lattice, Point, Solutions, eisenstein, gaussian }
-import ./model { Pair, grid, spot }
+import ./inputs { Pair, grid, nonzero_grid }
+import ./model { spot }
 
 fn condition(coefficient: Point, target: Point, modulus: Point) -> Condition {
   Condition { coefficient, target, modulus }
@@ -72,7 +73,7 @@ fn expect_search_agrees(lattice: Lattice, conditions: [Condition], points: [Poin
 test "one condition has the solutions that a search finds" {
   lattice = each(Lattice.all)
   points = grid(lattice, 4)
-  for modulus in grid(lattice, 2).filter(point => not point.is_zero()) {
+  for modulus in nonzero_grid(lattice, 2) {
     for coefficient in grid(lattice, 2) {
       for target in grid(lattice, 2) {
         expect_search_agrees(lattice, [condition(coefficient, target, modulus)], points)

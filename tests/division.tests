@@ -1,5 +1,6 @@
 import plane { Division, DivisionByZero, Lattice, eisenstein, gaussian }
-import ./model { Pair, grid, spot }
+import ./inputs { Pair, grid, nonzero_grid }
+import ./model { spot }
 
 expect gaussian(27, -23).div_rem(gaussian(8, 1))
   == Division { quotient: gaussian(3, -3), remainder: gaussian(0, -2) }
@@ -21,7 +22,7 @@ test "a tie goes to the quotient with the smaller coordinates" {
 test "no other quotient leaves a smaller remainder" {
   lattice = each(Lattice.all)
   steps = grid(lattice, 2).map(spot)
-  for divisor in grid(lattice, 4).filter(point => not point.is_zero()) {
+  for divisor in nonzero_grid(lattice, 4) {
     for x in grid(lattice, 5) {
       Division { quotient, remainder } = x.div_rem(divisor)
       left = spot(remainder)
@@ -34,7 +35,7 @@ test "no other quotient leaves a smaller remainder" {
 
 test "of the nearest quotients, the one with the smallest b wins, and then the smallest a" {
   lattice = each(Lattice.all)
-  for divisor in grid(lattice, 3).filter(point => not point.is_zero()) {
+  for divisor in nonzero_grid(lattice, 3) {
     for x in grid(lattice, 3) {
       quotient = x.div_rem(divisor).quotient
       nearby = grid(lattice, 1).map(step => spot(quotient.add(step)))
@@ -47,7 +48,7 @@ test "of the nearest quotients, the one with the smallest b wins, and then the s
 
 test "adding a multiple of the divisor leaves the remainder alone, even in a tie" {
   lattice = each(Lattice.all)
-  for divisor in grid(lattice, 3).filter(point => not point.is_zero()) {
+  for divisor in nonzero_grid(lattice, 3) {
     for x in grid(lattice, 3) {
       remainder = x.div_rem(divisor).remainder
       for step in grid(lattice, 1) {

@@ -1,5 +1,6 @@
 import plane { Lattice, eisenstein, gaussian }
-import ./model { Pair, grid, spot }
+import ./inputs { Pair, grid }
+import ./model { spot }
 
 expect gaussian(11, 3).gcd(gaussian(1, 8)) == gaussian(2, 1)
 expect eisenstein(3, 0).gcd(eisenstein(1, -1)) == eisenstein(2, 1)

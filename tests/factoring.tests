@@ -1,8 +1,9 @@
 import big { Integer }
 import plane { Factor, Factorization, Lattice, Point, ZeroHasNoFactorization, eisenstein, gaussian }
 import random
+import ./inputs { nonzero_grid }
 import ./known { integer, known_primes, ordinary_primes, whole }
-import ./model { grid, is_counterclockwise, spot }
+import ./model { is_counterclockwise, spot }
 
 expect "{gaussian(30, 0).factor()}" == "(-1)(1 + i)^2(2 + i)(1 + 2i)(3)"
 expect "{eisenstein(42, 0).factor()}" == "(-1 - ω)(2 + ω)^2(2)(3 + ω)(3 + 2ω)"
@@ -39,7 +40,7 @@ fn expect_factors_of(point: Point, factored: Factorization) {
 }
 
 test "every small point is the product of its unit and its primes, which are in order" {
-  for point in grid(each(Lattice.all), 18).filter(point => not point.is_zero()) {
+  for point in nonzero_grid(each(Lattice.all), 18) {
     factored = point.factor()
     expect_factors_of(point, factored)
     primes = factored.factors.map(factor => spot(factor.prime))

@@ -1,7 +1,8 @@
 import big { Integer }
 import plane { DivisionByZero, Lattice, NoInverse, eisenstein, gaussian }
+import ./inputs { Pair, grid, nonzero_grid }
 import ./known { whole }
-import ./model { Pair, grid, spot }
+import ./model { spot }
 
 expect eisenstein(2, 0).inverse_mod(eisenstein(3, 1)) == eisenstein(0, 1)
 expect gaussian(2, 1).inverse_mod(gaussian(7, 0)) == gaussian(-1, -3)
@@ -28,7 +29,7 @@ test "an inverse doesn't need the modulus's factors" {
 test "the inverse is what a search of the remainders finds" {
   lattice = each(Lattice.all)
   one = spot(lattice.point(1, 0))
-  for modulus in grid(lattice, 4).filter(point => not point.is_zero()) {
+  for modulus in nonzero_grid(lattice, 4) {
     remainders = modulus.remainders().list()
     for x in grid(lattice, 4) {
       found = remainders.filter(y => spot(x).times(spot(y)).is_congruent(one, spot(modulus)))

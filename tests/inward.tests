@@ -1,6 +1,7 @@
 import plane { Division, DivisionByZero, Lattice, Point, eisenstein, gaussian }
+import ./inputs { Pair, grid }
 import ./known { integer, whole }
-import ./model { Pair, grid, spot }
+import ./model { spot }
 
 fn answer(quotient: Point, remainder: Point) -> Division { Division { quotient, remainder } }
 

@@ -1,6 +1,6 @@
 import plane { DivisionByZero, Lattice, eisenstein, gaussian }
+import ./inputs { Pair, grid, nonzero_grid }
 import ./known { integer, whole }
-import ./model { Pair, grid }
 
 expect eisenstein(10, -4).label(eisenstein(3, 1)).to_int() == 1
 expect eisenstein(0, 1).label(eisenstein(3, 1)).to_int() == 4
@@ -32,7 +32,7 @@ test "a long modulus whose coordinates share a factor numbers its remainders row
 
 test "a label is a position in the list of remainders" {
   lattice = each(Lattice.all)
-  for modulus in grid(lattice, 6).filter(point => not point.is_zero()) {
+  for modulus in nonzero_grid(lattice, 6) {
     remainders = modulus.remainders().list()
     for label in -2..remainders.size + 2 {
       expect modulus.remainder_at(label) == remainders.get(label)

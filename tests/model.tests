@@ -1,7 +1,7 @@
 // A slow, plain version of the lattices for small numbers. It calls none of the package's
 // arithmetic, and works in Cartesian coordinates, so it shares none of its formulas.
-import big { Integer }
 import plane { Lattice, Point }
+import ./inputs { grid }
 
 // The complex number (x + y·√-d) / 2, where d is 1 for squares and 3 for triangles.
 pub data Spot { lattice: Lattice, x: Int, y: Int }
@@ -37,6 +37,10 @@ pub fn Spot.divides(self, other: Spot) -> Bool {
   if @lattice == :square { x % 2 == 0 and y % 2 == 0 } else { (x + y) % 2 == 0 }
 }
 
+pub fn Spot.is_congruent(self, other: Spot, modulus: Spot) -> Bool {
+  modulus.divides(@minus(other))
+}
+
 // Returns the nearest of the quotients that don't overshoot, however much it leaves. A tie goes to
 // the lowest, and then to the leftmost.
 pub fn Spot.inward_quotient(self, divisor: Spot, quotients: [Spot]) -> Spot {
@@ -53,31 +57,6 @@ pub fn Spot.is_prime(self) -> Bool {
   @norm() > 1 and not divisors.any(d => 1 < d.norm() <= limit and d.divides(self))
 }
 
-// Returns every point whose coordinates are both from -reach to reach.
-pub fn grid(lattice: Lattice, reach: Int) -> List<Point> {
-  var points = List<Point>()
-  for a in -reach..=reach {
-    for b in -reach..=reach { points.push(lattice.point(a, b)) }
-  }
-
-  points
-}
-
-// A pair for tests to generate, whose coordinates have up to about 128 bits.
-pub data Pair { a: Int, b: Int, a_high: Int, b_high: Int }
-
-pub fn Pair.on(self, lattice: Lattice) -> Point {
-  Point {
-    lattice,
-    a: Integer.from_int(@a_high).shl(64).add_int(@a),
-    b: Integer.from_int(@b_high).shl(64).add_int(@b),
-  }
-}
-
 // Whether the shorter turn from x to y is counterclockwise, by the sign of their cross product.
 // This works at any size.
 pub fn is_counterclockwise(x: Point, y: Point) -> Bool { x.a.mul(y.b).compare(x.b.mul(y.a)) > 0 }
-
-pub fn Spot.is_congruent(self, other: Spot, modulus: Spot) -> Bool {
-  modulus.divides(@minus(other))
-}

@@ -1,7 +1,8 @@
 import big { Integer }
 import plane { DivisionByZero, Lattice, NoInverse, gaussian }
+import ./inputs { Pair, grid, nonzero_grid }
 import ./known { integer, known_primes }
-import ./model { Pair, grid, spot }
+import ./model { spot }
 
 expect gaussian(2, 1).pow_mod_big(integer("10").pow(30), gaussian(7, 0)) == gaussian(-3, 0)
 expect gaussian(2, 1).pow_mod(-2, gaussian(7, 0)) == gaussian(-1, -1)
@@ -17,7 +18,7 @@ test "a modulus of zero fails, whatever the exponent is" {
 
 test "a power is the remainder of a repeated product, of the point or of its inverse" {
   lattice = each(Lattice.all)
-  for modulus in grid(lattice, 3).filter(point => not point.is_zero()) {
+  for modulus in nonzero_grid(lattice, 3) {
     remainders = modulus.remainders().list()
     for x in grid(lattice, 2) {
       one = spot(lattice.point(1, 0))

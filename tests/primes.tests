@@ -1,12 +1,17 @@
 import plane { Lattice, Point, eisenstein, gaussian }
+import ./inputs { Pair, grid }
 import ./known { integer, known_primes, ordinary_primes, whole }
-import ./model { Pair }
+import ./model { spot }
 
 // Rotating a point or taking its mirror image never changes whether it's prime.
 fn expect_verdict(point: Point, is_prime: Bool) {
   for image in point.rotations() + point.conjugate().rotations() {
     expect image.is_prime() == is_prime
   }
+}
+
+test "the primes are the points that have no smaller divisor" {
+  for point in grid(each(Lattice.all), 15) { expect point.is_prime() == spot(point).is_prime() }
 }
 
 test "a large point whose norm is prime is prime, and a product of two such points isn't" {

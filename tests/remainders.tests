@@ -1,5 +1,6 @@
 import plane { DivisionByZero, Lattice, eisenstein, gaussian }
-import ./model { grid, spot }
+import ./inputs { grid, nonzero_grid }
+import ./model { spot }
 
 expect gaussian(2, 0).remainders().map(point => "{point}") == ["0", "1", "i", "1 + i"]
 expect gaussian(0, -1).remainders().list() == [gaussian(0, 0)]
@@ -28,7 +29,7 @@ test "a finished iterator stays finished, and a copy keeps its own place" {
 
 test "every point is congruent to just one listed remainder, which is the one that it leaves" {
   lattice = each(Lattice.all)
-  for modulus in grid(lattice, 4).filter(point => not point.is_zero()) {
+  for modulus in nonzero_grid(lattice, 4) {
     remainders = modulus.remainders().list()
     expect remainders.size == spot(modulus).norm() and remainders[0].is_zero()
     for x in grid(lattice, 5) {

@@ -1,5 +1,6 @@
 import plane { Lattice, eisenstein, gaussian }
-import ./model { Pair, grid, spot }
+import ./inputs { Pair, grid }
+import ./model { spot }
 
 expect Lattice.square.units().map(unit => "{unit}") == ["1", "i", "-1", "-i"]
 expect Lattice.triangular.units().map(unit => "{unit}") == ["1", "1 + ω", "ω", "-1", "-1 - ω", "-ω"]

@@ -1,19 +1,14 @@
 import system { FakeLog, FakeStdout }
 
-test "the tour runs, and its tiling surrounds a 0 with each of the other remainders" {
+test "the tour prints its examples, and a tiling that surrounds a 0 with each other label" {
   var stdout = FakeStdout.new()
   code = with Console = edit stdout, Log = FakeLog.new() { main() }
-  printed = stdout.out.utf8_lossy()
   expect code == 0
-  expect printed.starts_with("27 - 23i = (3 - 3i)(8 + i) + (-2i)\n")
-  expect printed.contains("1105 = 4² + 33² = 9² + 32² = 12² + 31² = 23² + 24²\n")
-  expect printed.contains("  1 2 3 4 5 6 0 1\n 3 4 5 6 0 1 2 3 4\n  6 0 1 2 3 4 5 6\n")
-}
+  expect stdout.out.utf8_lossy() == """
+    27 - 23i = (3 - 3i)(8 + i) + (-2i)
+    gcd(11 + 3i, 1 + 8i) = 2 + i
+    The standard rotation of 27 - 23i is 23 + 27i
 
-test "the tour shows the two divisions side by side" {
-  var stdout = FakeStdout.new()
-  _ = with Console = edit stdout, Log = FakeLog.new() { main() }
-  expect stdout.out.utf8_lossy().contains("""
     Dividing by 10:
       19 to the nearest is 2, with -1 left
       19 inward is 1, with 9 left
@@ -23,13 +18,16 @@ test "the tour shows the two divisions side by side" {
       5 + 19i inward is 2i, with 5 - i left
       That overshoots, since no quotient farther in leaves less than 10
 
-    """)
-}
+    On the square lattice:
+      30 = (-1)(1 + i)^2(2 + i)(1 + 2i)(3)
+      At squared distance 13: 3 + 2i, 2 + 3i, -2 + 3i, -3 + 2i, -3 - 2i, -2 - 3i, 2 - 3i, 3 - 2i
 
-test "the tour calculates modulo a point, and draws its tiling with labels" {
-  var stdout = FakeStdout.new()
-  _ = with Console = edit stdout, Log = FakeLog.new() { main() }
-  expect stdout.out.utf8_lossy().ends_with("""
+    On the triangular lattice:
+      30 = (-ω)(2 + ω)^2(2)(5)
+      At squared distance 13: 4 + ω, 4 + 3ω, 3 + 4ω, 1 + 4ω, -1 + 3ω, -3 + ω, -4 - ω, -4 - 3ω, -3 - 4ω, -1 - 4ω, 1 - 3ω, 3 - ω
+
+    1105 = 4² + 33² = 9² + 32² = 12² + 31² = 23² + 24²
+
     Modulo 7, the inverse of 2 + i is -1 - 3i
     Modulo 7, 2 + i to the power -2 is -1 - i
     Modulo 5 it has no inverse, since both are multiples of 2 + i
@@ -50,5 +48,5 @@ test "the tour calculates modulo a point, and draws its tiling with labels" {
         5 6 0 1 2 3
          1 2 3 4 5
 
-    """)
+    """
 }

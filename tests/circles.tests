@@ -1,10 +1,10 @@
 import big { Integer }
 import math { tau }
 import plane { Lattice, Point, gaussian, two_squares, two_squares_big }
-import /integers/primality { primes_below }
 import ./inputs { grid }
 import ./known { integer, ordinary_primes }
 import ./model { is_counterclockwise, spot }
+import ./ordinary { splitting_modulus, splitting_primes_below }
 
 expect two_squares(325) == [(1, 18), (6, 17), (10, 15)]
 expect two_squares(Int.min_value()) == []
@@ -82,7 +82,7 @@ test "one prime that rules out every point is noticed before the others are mult
 // By theorems of Jacobi and Dirichlet, a circle's size is the number of units times a sum over the
 // divisors of n. Modulo 4 (square) or 3, a divisor that leaves 1 counts for it, and -1 against.
 fn circle_size(lattice: Lattice, powers: [(Integer, Size)]) -> Int {
-  modulus = if lattice == :square { 4 } else { 3 }
+  modulus = splitting_modulus(lattice)
   var divisors: List<Int> = [1]
   for (prime, exponent) in powers {
     division = prime.div_rem_floor(Integer.from_int(modulus)) else never
@@ -171,8 +171,7 @@ fn most_divisors(primes: [Int], limit: Integer, last_exponent: Int) -> Int {
 }
 
 fn most_points_below(lattice: Lattice, limit: Integer) -> Int {
-  modulus = if lattice == :square { 4 } else { 3 }
-  splitting = primes_below(300).filter(prime => prime % modulus == 1)
+  splitting = splitting_primes_below(lattice, 300)
   lattice.units().size * most_divisors(splitting, limit.sub_int(1), limit.magnitude.bit_length())
 }
 

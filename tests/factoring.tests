@@ -2,8 +2,9 @@ import big { Integer }
 import plane { Factor, Factorization, Lattice, Point, ZeroHasNoFactorization, eisenstein, gaussian }
 import random
 import ./inputs { nonzero_grid }
-import ./known { integer, known_primes, ordinary_primes, whole }
+import ./known { integer, known_primes, ordinary_primes }
 import ./model { is_counterclockwise, spot }
+import ./ordinary { splitting_modulus, whole }
 
 expect "{gaussian(30, 0).factor()}" == "(-1)(1 + i)^2(2 + i)(1 + 2i)(3)"
 expect "{eisenstein(42, 0).factor()}" == "(-1 - ω)(2 + ω)^2(2)(3 + ω)(3 + 2ω)"
@@ -69,7 +70,7 @@ test "the ends of an Int's range factor" {
 
 test "a large prime that the coordinates share isn't searched for" {
   lattice = each(Lattice.all)
-  shared = Point { lattice, a: Integer.from_int(2).pow(127).sub_int(1), b: Integer.from_int(0) }
+  shared = whole(lattice, Integer.from_int(2).pow(127).sub_int(1))
   point = shared.mul(lattice.point(1_000_000_000_000_000_000, 1957))  // Its norm is prime.
   expect_factors_of(point, point.factor())
 }
@@ -103,7 +104,7 @@ test "large primes of one norm come back in order of angle" {
 
 test "a large ordinary prime has two factors if it splits, and otherwise one" {
   (lattice, remainder) = (each(Lattice.all), each(1, 5, 7, 11))
-  splits = remainder % (if lattice == :square { 4 } else { 3 }) == 1
+  splits = remainder % splitting_modulus(lattice) == 1
   for prime in ordinary_primes(remainder) {
     factored = whole(lattice, prime).factor()
     expect_factors_of(whole(lattice, prime), factored)

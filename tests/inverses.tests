@@ -1,8 +1,8 @@
 import big { Integer }
 import plane { DivisionByZero, Lattice, NoInverse, eisenstein, gaussian }
 import ./inputs { Pair, grid, nonzero_grid }
-import ./known { whole }
 import ./model { spot }
+import ./ordinary { whole }
 
 expect eisenstein(2, 0).inverse_mod(eisenstein(3, 1)) == eisenstein(0, 1)
 expect gaussian(2, 1).inverse_mod(gaussian(7, 0)) == gaussian(-1, -3)

@@ -1,7 +1,8 @@
 import plane { Division, DivisionByZero, Lattice, Point, eisenstein, gaussian }
 import ./inputs { Pair, grid }
-import ./known { integer, whole }
+import ./known { integer }
 import ./model { spot }
+import ./ordinary { whole }
 
 fn answer(quotient: Point, remainder: Point) -> Division { Division { quotient, remainder } }
 

@@ -5,9 +5,6 @@ import plane { Lattice, Point }
 
 pub fn integer(digits: Str) -> Integer { Integer.parse_decimal(digits) else panic("not a number") }
 
-// Returns a whole number as a point on the real axis.
-pub fn whole(lattice: Lattice, n: Integer) -> Point { Point { lattice, a: n, b: integer("0") } }
-
 // Returns standard points whose norms are prime, and have about 10, 20, 25, 50 and 80 digits.
 pub fn known_primes(lattice: Lattice) -> List<Point> {
   offsets = if lattice == :square { [10, 21, 7, 11, 31] } else { [8, 51, 11, 71, 173] }

@@ -1,6 +1,7 @@
 import plane { DivisionByZero, Lattice, eisenstein, gaussian }
 import ./inputs { Pair, grid, nonzero_grid }
-import ./known { integer, whole }
+import ./known { integer }
+import ./ordinary { whole }
 
 expect eisenstein(10, -4).label(eisenstein(3, 1)).to_int() == 1
 expect eisenstein(0, 1).label(eisenstein(3, 1)).to_int() == 4

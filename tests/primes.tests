@@ -1,7 +1,8 @@
 import plane { Lattice, Point, eisenstein, gaussian }
 import ./inputs { Pair, grid }
-import ./known { integer, known_primes, ordinary_primes, whole }
+import ./known { integer, known_primes, ordinary_primes }
 import ./model { spot }
+import ./ordinary { whole }
 
 // Rotating a point or taking its mirror image never changes whether it's prime.
 fn expect_verdict(point: Point, is_prime: Bool) {

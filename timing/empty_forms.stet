@@ -5,6 +5,7 @@ import plane { Lattice, two_squares_big }
 import random { Rng }
 import /integers/factors { prime_powers }
 import /integers/primality { primes_below }
+import /tests/ordinary { splitting_modulus, splitting_primes_below }
 import ./limits { limited }
 
 const bits = 30_000
@@ -12,11 +13,11 @@ const bits = 30_000
 fn main() {
   var rng = random.new(1)
   for lattice in Lattice.all {
-    modulus = if lattice == :square { 4 } else { 3 }
+    modulus = splitting_modulus(lattice)
     for reach in [20, 1000, 20_000] {
       primes = primes_below(Size(reach))
       inert = primes.filter(prime => prime % modulus == modulus - 1)
-      splitting = primes.filter(prime => prime % modulus == 1)
+      splitting = splitting_primes_below(lattice, Size(reach))
 
       // The rest of the number is a few high powers or many low ones, and may be of any primes.
       for count in [1, 2, 10, 1000] {

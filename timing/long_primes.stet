@@ -1,6 +1,7 @@
 // Puzzle primes of thousands of digits have to take under ten seconds a call, in a built program.
 import big { Integer }
 import plane { Factor, Factorization, Lattice, Point, eisenstein, two_squares_big }
+import /tests/ordinary { whole }
 import ./limits { limited }
 
 fn main() {
@@ -34,7 +35,7 @@ fn check_triangular_circle(name: Str, prime: Integer) {
 }
 
 fn check_square_factors(name: Str, prime: Integer) {
-  point = Point { lattice: :square, a: prime, b: Integer.from_int(0) }
+  point = whole(:square, prime)
   factored = limited("factors of {name}", 10s, () => point.factor())
   if factored.factors.map(factor => factor.exponent) != [1, 1] { panic("there aren't two primes") }
 

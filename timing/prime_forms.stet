@@ -4,6 +4,7 @@ import big { Integer }
 import plane { Lattice, Point, two_squares_big }
 import random { Rng }
 import /integers/primality { is_prime, primes_below }
+import /tests/ordinary { whole }
 import ./limits { limited }
 
 const bits = 2400
@@ -83,5 +84,3 @@ fn draw_prime(edit rng: Rng, size: Size, step: Integer, form: fn(Integer) -> Int
     if is_prime(n.magnitude) { return n }
   }
 }
-
-fn whole(lattice: Lattice, n: Integer) -> Point { Point { lattice, a: n, b: Integer.from_int(0) } }

@@ -231,8 +231,8 @@ These are compared with searches and a plain model on small numbers. On large on
 - A right square root of -1 or -3 is found for each ordinary prime that splits.
 - The searches for factors find one, so that `factor`, `points_at` and `two_squares` give an answer. That includes powers of a large prime, and long products of small ones.
 
-The inward division and the calculations modulo a point are also compared with searches, and test/speed.stet checks that each takes under a second at 300 digits.
+The inward division and the calculations modulo a point are also compared with searches, and test/timing/long_moduli.stet checks that each takes under a second at 300 digits.
 
-The programs in timing/, which test/timing.sh runs, check that primes of many forms take about as long as an ordinary one, and that empty circles cost about what factoring does. The largest circles under [Memory](#memory) were found by a search, which is a test. The other times, and the figures for memory, were measured by hand.
+The programs in test/timing/, which test/timing.sh runs, check that primes of many forms take about as long as an ordinary one, and that empty circles cost about what factoring does. The largest circles under [Memory](#memory) were found by a search, which is a test. The other times, and the figures for memory, were measured by hand.
 
 Smaller tests cover which quotient wins a tie in `div_rem`, that `remainders` starts with zero, that every operation on two points or on conditions refuses different lattices, `to_ints` and printing.

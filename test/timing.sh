@@ -1,9 +1,12 @@
 #!/bin/sh
-# Builds and runs the programs in timing/. They aren't scripts themselves, because those run
-# unoptimized, and the limits on time are for a built program.
+# Builds and runs each program in test/timing/, which has all the checks of time. They aren't
+# directly in test/, since Stet would run them unoptimized there, and their limits are for a built
+# program.
 set -eu
 
-for name in long_primes prime_forms empty_circles empty_forms; do
-  stet build "timing/$name.stet" -o "tmp/$name"
+for source in test/timing/*.stet; do
+  name=$(basename "$source" .stet)
+  if [ "$name" = limits ]; then continue; fi  # It's their shared helper.
+  stet build "$source" -o "tmp/$name"
   "tmp/$name"
 done

@@ -5,7 +5,7 @@ import plane { Lattice, Point, two_squares_big }
 import random { Rng }
 import /integers/primality { is_prime, primes_below }
 import /tests/ordinary { whole }
-import ./limits { limited }
+import ./limits { limited, time_of }
 
 const bits = 2400
 
@@ -36,9 +36,7 @@ fn main() {
 // Returns the time to factor a prime of no special form, which splits on both lattices.
 fn ordinary_time(edit rng: Rng) -> Duration {
   prime = draw_prime(edit rng, bits, Integer.from_int(12), k => k.add_int(1))
-  start = Clock.monotonic()
-  for lattice in Lattice.all { _ = whole(lattice, prime).factor() }
-  (Clock.monotonic() - start) / 2
+  time_of(() => Lattice.all.map(lattice => whole(lattice, prime).factor())) / 2
 }
 
 fn check(name: Str, prime: Integer, limit: Duration) {

@@ -6,7 +6,7 @@ import random { Rng }
 import /integers/factors { prime_powers }
 import /integers/primality { primes_below }
 import /tests/ordinary { splitting_modulus, splitting_primes_below }
-import ./limits { limited }
+import ./limits { limited, time_of }
 
 const bits = 30_000
 
@@ -33,11 +33,8 @@ fn main() {
 }
 
 fn check(name: Str, lattice: Lattice, n: Integer) {
-  start = Clock.monotonic()
-  _ = prime_powers(n.magnitude)
-
   // A shorter time than this couldn't be measured reliably.
-  limit = max((Clock.monotonic() - start) * 4, 100ms)
+  limit = max(time_of(() => prime_powers(n.magnitude)) * 4, 100ms)
   Console.print("{name}, within {limit}:")
   if limited("circle", limit, () => lattice.points_at_big(n)) != [] { panic("it has a point") }
   if lattice == :square and limited("two squares", limit, () => two_squares_big(n)) != [] {

@@ -120,9 +120,9 @@ fn Lattice.standard_points_at(self, n: Integer) -> List<Point> {
   // Points factor uniquely, so each one is a product of one choice for each prime power in n.
   powers = prime_powers(n.magnitude)
 
-  // Listing the choices can cost far more than factoring, so this looks for a dead end first.
-  if powers.find_where(power => @is_dead_end(power)) is some(at) {
-    proof if whole_factors.are_prime(powers) { @dead_end_leaves_nothing(powers, at) }
+  // Listing the choices can cost far more than factoring, so this rules out an empty circle first.
+  if powers.find_where(power => @empties_circle(power)) is some(at) {
+    proof if whole_factors.are_prime(powers) { @odd_inert_power_empties_circle(powers, at) }
     return []
   }
 
@@ -182,8 +182,9 @@ fn sort_by_b(edit points: List<Point>) {
   points.dedup()
 }
 
-// Whether no point has just this power of an ordinary prime in its norm.
-fn Lattice.is_dead_end(self, power: PrimePower) -> Bool {
+// Whether a number with just this power of an ordinary prime has an empty circle, whatever its
+// other factors are. A prime that stays prime on the lattice only enters a norm as a square.
+fn Lattice.empties_circle(self, power: PrimePower) -> Bool {
   power.exponent % 2 == 1 and @is_inert(power.prime)
 }
 

@@ -5,7 +5,7 @@
 // multiple of the factor. Each curve is another chance of that.
 
 import big { Nat }
-import ./modular { Modulus, Residue }
+import ./montgomery { Modulus, Residue }
 import ./naturals { nat, without_primes_of }
 import ./primality { is_prime, primes_below }
 import ./roots { find_root }
@@ -49,9 +49,9 @@ pub fn split(n: Nat) -> List<Nat> {
 // bound, and at most one more of the primes.
 fn try_curve(edit ring: Modulus, seed: Int, primes: [Int], bound: Int) -> Nat {
   (curve, start) = suyama_curve(edit ring, seed)
-  split = primes.partition_point(prime => prime <= bound)
+  first_stage_count = primes.partition_point(prime => prime <= bound)
   var point = start
-  for prime in primes[..split] {
+  for prime in primes[..first_stage_count] {
     var power = prime
     while power <= bound / prime { power *= prime }
     point = curve.multiply(edit ring, point, power)
@@ -59,7 +59,7 @@ fn try_curve(edit ring: Modulus, seed: Int, primes: [Int], bound: Int) -> Nat {
 
   divisor = ring.common_factor(point.z)
   if divisor != nat(1) { return divisor }
-  product = curve.second_stage(edit ring, point, primes[split..])
+  product = curve.second_stage(edit ring, point, primes[first_stage_count..])
   ring.common_factor(product)
 }
 

@@ -1,7 +1,7 @@
 // Pollard's rho method, in Brent's form. It finds a prime factor p in about √p steps.
 
 import big { Nat }
-import ./modular { Modulus, Residue }
+import ./montgomery { Modulus, Residue }
 import ./naturals { nat, without_primes_of }
 
 // A gcd costs far more than a step, so this many steps share one.

@@ -5,7 +5,7 @@
 // prime such as 872! + 1, modulo which every small number is a square.
 
 import big { Nat }
-import ./modular { Modulus }
+import ./montgomery { Modulus }
 import ./naturals { exact_quotient, nat, small_modulo }
 import ./primality { jacobi }
 
@@ -55,7 +55,9 @@ fn lucas_term(p: Int, k: Nat, n: Nat) -> Nat {
   ring.to_nat(v)
 }
 
-// Returns x over a small divisor, modulo a prime that's larger than the divisor.
+// Returns x over a small divisor, modulo a prime that's larger than the divisor. The two share no
+// factor, so each time that the prime is added, the sum leaves a new remainder modulo the divisor.
+// One of the first `divisor` tries therefore leaves zero.
 fn divide(take x: Nat, divisor: Int, prime: Nat) -> Nat {
   var dividend = x
   loop {

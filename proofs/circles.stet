@@ -171,7 +171,7 @@ spec fn Lattice.has_sectors_up_to(self, n: Int, count: Int, points: [Point]) -> 
   }
 }
 
-proof fn Lattice.dead_end_leaves_nothing(self, powers: [PrimePower], at: Int) {
+proof fn Lattice.odd_inert_power_empties_circle(self, powers: [PrimePower], at: Int) {
   require whole_factors.are_prime(powers), whole_factors.is_increasing(powers)
   require 0 <= at < powers.size
 

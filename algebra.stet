@@ -4,7 +4,8 @@ part proofs/ring
 part proofs/rotation
 part proofs/division
 part proofs/inward
-part proofs/divisors
+part proofs/divides
+part proofs/gcd
 part proofs/remainders
 part proofs/primes
 part proofs/prime_powers
@@ -31,6 +32,8 @@ pub spec fn whole(n: Int) -> Number { Number { a: n, b: 0 } }
 pub spec fn plus(x: Number, y: Number) -> Number { Number { a: x.a + y.a, b: x.b + y.b } }
 
 pub spec fn minus(x: Number, y: Number) -> Number { Number { a: x.a - y.a, b: x.b - y.b } }
+
+spec fn negated(x: Number) -> Number { Number { a: -x.a, b: -x.b } }
 
 pub spec fn scaled(k: Int, x: Number) -> Number { Number { a: k * x.a, b: k * x.b } }
 

@@ -220,7 +220,7 @@ proof fn Lattice.products_divide_all(
         algebra.divides(@trace, product.value(), x)
       }
     } by {
-      algebra.rotation_divides(@trace, exact, product.value(), x)
+      algebra.rotation_has_same_multiples(@trace, exact, product.value(), x)
     }
   }
 }

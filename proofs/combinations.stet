@@ -25,32 +25,6 @@ pub spec fn combination(trace: Int, x: Number, y: Number, gcd: Number) -> Bezout
   Bezout { gcd, u, v }
 }
 
-pub proof fn shortfall_is_a_multiple(trace: Int, a: Number, b: Number, m: Number, x: Number) {
-  require trace == 0 or trace == -1, meets(trace, x, a, b, m)
-  claim divides(trace, m, minus(b, times(trace, a, x)))
-
-  divides_product(trace, m, whole(-1), minus(times(trace, a, x), b), minus(b, times(trace, a, x)))
-}
-
-// If x and y divide z, then their product divides z times any combination of them.
-proof fn product_divides_combination(
-  trace: Int,
-  x: Number,
-  y: Number,
-  u: Number,
-  v: Number,
-  sum: Number,
-  z: Number,
-) {
-  require trace == 0 or trace == -1, divides(trace, x, z), divides(trace, y, z)
-  require sum == plus(times(trace, u, x), times(trace, v, y))
-  claim divides(trace, times(trace, x, y), times(trace, z, sum))
-
-  product = times(trace, x, y)
-  divides_with(trace, product, cofactor(trace, y, z), times(trace, z, x))
-  divides_sum(trace, product, u, times(trace, z, x), v, times(trace, z, y), times(trace, z, sum))
-}
-
 proof fn common_multiple(
   trace: Int,
   x: Number,

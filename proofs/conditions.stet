@@ -1,4 +1,5 @@
-// The numbers that meet a condition a·x ≡ b (mod m) are one of them plus the multiples of a period.
+// The laws of a condition a·x ≡ b (mod m). They show that the numbers that meet it are one of them
+// plus the multiples of a period.
 
 part of algebra
 
@@ -34,6 +35,35 @@ pub proof fn conditions_subtract(
     minus(times(trace, a, y), c),
     minus(times(trace, a, z), d),
   )
+}
+
+pub proof fn congruent_number_meets(
+  trace: Int,
+  a: Number,
+  b: Number,
+  m: Number,
+  x: Number,
+  y: Number,
+) {
+  require trace == 0 or trace == -1, meets(trace, x, a, b, m), is_congruent(trace, y, x, m)
+  claim meets(trace, y, a, b, m)
+
+  divides_sum(
+    trace,
+    m,
+    one(),
+    minus(times(trace, a, x), b),
+    a,
+    minus(y, x),
+    minus(times(trace, a, y), b),
+  )
+}
+
+pub proof fn shortfall_is_a_multiple(trace: Int, a: Number, b: Number, m: Number, x: Number) {
+  require trace == 0 or trace == -1, meets(trace, x, a, b, m)
+  claim divides(trace, m, minus(b, times(trace, a, x)))
+
+  divides_product(trace, m, whole(-1), minus(times(trace, a, x), b), minus(b, times(trace, a, x)))
 }
 
 pub proof fn common_divisor_divides_target(trace: Int, a: Number, b: Number, m: Number, d: Number) {

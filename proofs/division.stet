@@ -181,3 +181,13 @@ pub proof fn same_remainder(trace: Int, x: Number, y: Number, divisor: Number) {
     }
   }
 }
+
+proof fn remainder_is_settled(trace: Int, x: Number, modulus: Number) {
+  require trace == 0 or trace == -1, modulus != zero()
+
+  spec left = remainder_of(trace, x, modulus)
+
+  claim remainder_of(trace, left, modulus) == left
+
+  multiples_keep_the_remainder(trace, x, left, modulus, quotient_of(trace, x, modulus))
+}

@@ -2,28 +2,6 @@
 
 part of algebra
 
-pub proof fn congruent_number_meets(
-  trace: Int,
-  a: Number,
-  b: Number,
-  m: Number,
-  x: Number,
-  y: Number,
-) {
-  require trace == 0 or trace == -1, meets(trace, x, a, b, m), is_congruent(trace, y, x, m)
-  claim meets(trace, y, a, b, m)
-
-  divides_sum(
-    trace,
-    m,
-    one(),
-    minus(times(trace, a, x), b),
-    a,
-    minus(y, x),
-    minus(times(trace, a, y), b),
-  )
-}
-
 pub spec fn power_mod(trace: Int, x: Number, exponent: Int, modulus: Number) -> Number {
   remainder_of(trace, power(trace, x, exponent), modulus)
 }

@@ -12,59 +12,10 @@ proof fn one_part_divides(trace: Int, prime: Int, first: Number, second: Number,
   rest = cofactor(trace, gcd, first)
   theory.prime_has_no_factors(prime, norm(trace, rest), norm(trace, gcd))
   if norm(trace, rest) == 1 {
-    rotation_divides(trace, gcd, first, x)
+    rotation_has_same_multiples(trace, gcd, first, x)
   } else {
     // `first` has nothing in common with x, but divides its norm, so it divides its mirror image.
     mirror_image_divides(trace, first, x, norm(trace, x) / prime, u, v, gcd)
-  }
-}
-
-pub proof fn rotation_divides(trace: Int, d: Number, rotation: Number, x: Number) {
-  require trace == 0 or trace == -1, is_rotation(trace, d, rotation), divides(trace, d, x)
-  claim divides(trace, rotation, x)
-
-  rotation_is_symmetric(trace, d, rotation)
-  divides_with(trace, rotation, one(), rotation)
-  divides_rotation(trace, rotation, rotation, d)
-  divides_zero(trace, rotation)
-  divides_combination(trace, rotation, cofactor(trace, d, x), d, zero())
-}
-
-proof fn mirror_image_divides(
-  trace: Int,
-  d: Number,
-  x: Number,
-  ratio: Int,
-  u: Number,
-  v: Number,
-  unit: Number,
-) {
-  require trace == 0 or trace == -1, norm(trace, x) == ratio * norm(trace, d)
-  require unit == plus(times(trace, u, x), times(trace, v, d)), norm(trace, unit) == 1
-  claim divides(trace, conjugate(trace, d), x)
-
-  turned_x = times(trace, x, conjugate(trace, unit))
-  quotient =
-    plus(scaled(ratio, times(trace, conjugate(trace, u), d)), times(trace, conjugate(trace, v), x))
-  prove turned_x == plus(
-    scaled(norm(trace, x), conjugate(trace, u)),
-    times(trace, times(trace, conjugate(trace, v), x), conjugate(trace, d)),
-  )
-  divides_with(trace, conjugate(trace, d), quotient, turned_x)
-  rotation_is_symmetric(trace, x, turned_x)
-  divides_rotation(trace, conjugate(trace, d), turned_x, x)
-}
-
-proof fn inert_prime_is_no_norm(trace: Int, prime: Int, x: Number) {
-  require trace == 0 or trace == -1, theory.is_prime(prime), is_inert(trace, prime)
-  claim norm(trace, x) != prime
-
-  if prime % 3 == 0 { theory.prime_has_no_factors(prime, 3, prime / 3) }
-  if trace == 0 {
-    theory.squares_leave_zero_or_one(x.a)
-    theory.squares_leave_zero_or_one(x.b)
-  } else {
-    theory.squares_leave_zero_or_one(x.a + x.b)
   }
 }
 
@@ -79,12 +30,7 @@ proof fn inert_prime_divides(trace: Int, prime: Int, x: Number) {
   rest = cofactor(trace, gcd, whole(prime))
   inert_prime_is_no_norm(trace, prime, gcd)
   theory.factors_of_square(prime, norm(trace, rest), norm(trace, gcd))
-  rotation_divides(trace, gcd, whole(prime), x)
-}
-
-pub proof fn product_divides(trace: Int, c: Number, d: Number, quotient: Number, x: Number) {
-  require trace == 0 or trace == -1, times(trace, quotient, d) == x, divides(trace, c, quotient)
-  claim divides(trace, times(trace, c, d), x)
+  rotation_has_same_multiples(trace, gcd, whole(prime), x)
 }
 
 pub spec fn mixed_power(trace: Int, x: Number, x_count: Int, y: Number, y_count: Int) -> Number {

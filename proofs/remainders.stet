@@ -130,13 +130,3 @@ pub proof fn block_has_each_remainder(trace: Int, modulus: Number, width: Int, h
     index_of_point(width, height, point)
   }
 }
-
-proof fn remainder_is_settled(trace: Int, x: Number, modulus: Number) {
-  require trace == 0 or trace == -1, modulus != zero()
-
-  spec left = remainder_of(trace, x, modulus)
-
-  claim remainder_of(trace, left, modulus) == left
-
-  multiples_keep_the_remainder(trace, x, left, modulus, quotient_of(trace, x, modulus))
-}

@@ -17,6 +17,15 @@ pub proof fn only_zero_has_no_size(trace: Int, x: Number) {
   claim norm(trace, x) >= 0 and (norm(trace, x) == 0) == (x == zero())
 }
 
+proof fn product_is_not_zero(trace: Int, x: Number, y: Number) {
+  require trace == 0 or trace == -1, y != zero()
+  claim (times(trace, x, y) == zero()) == (x == zero())
+
+  norms_multiply(trace, x, y)  // So a product has no size only if a factor has none.
+  only_zero_has_no_size(trace, x)
+  only_zero_has_no_size(trace, y)
+}
+
 pub proof fn exponents_add(trace: Int, x: Number, m: Int, n: Int) {
   require trace == 0 or trace == -1, m >= 0, n >= 0
   decreases n

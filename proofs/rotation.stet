@@ -62,6 +62,11 @@ proof fn rotation_is_symmetric(trace: Int, x: Number, y: Number) {
   }
 }
 
+pub proof fn rotation_keeps_norm(trace: Int, x: Number, y: Number) {
+  require trace == 0 or trace == -1, is_rotation(trace, x, y)
+  claim norm(trace, y) == norm(trace, x)
+}
+
 pub proof fn turning_is_rotation(trace: Int, x: Number, y: Number) {
   require trace == 0 or trace == -1, is_rotation(trace, x, y)
   claim is_rotation(trace, x, turned(trace, y))

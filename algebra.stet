@@ -155,7 +155,7 @@ pub spec fn beats(trace: Int, x: Number, divisor: Number, quotient: Number, othe
 // Whether the list has every number's remainder, nothing else, and no repeats.
 pub spec fn has_each_remainder_once(trace: Int, modulus: Number, listed: [Number]) -> Bool {
   (every x: Number { listed.has(remainder_of(trace, x, modulus)) })
-    and (every x in listed { remainder_of(trace, x, modulus) == x })
+    and (every x in listed { is_remainder(trace, x, modulus) })
     and listed.all_distinct(x => x)
 }
 
@@ -168,6 +168,13 @@ pub spec fn listed_remainders(trace: Int, modulus: Number) -> [Number] {
 
 pub spec fn divides(trace: Int, divisor: Number, x: Number) -> Bool {
   any quotient: Number { times(trace, quotient, divisor) == x }
+}
+
+// Whether `gcd` divides both numbers, and everything else that divides both divides it.
+pub spec fn is_gcd(trace: Int, x: Number, y: Number, gcd: Number) -> Bool {
+  divides(trace, gcd, x) and divides(trace, gcd, y) and every d: Number {
+    if divides(trace, d, x) and divides(trace, d, y) { divides(trace, d, gcd) }
+  }
 }
 
 // Whether x ≡ y, which means that x is y plus a multiple of the modulus.

@@ -4,6 +4,14 @@ part of plane
 
 pub data Division { quotient: Point, remainder: Point }
 
+// Whether the quotient times the divisor, plus the remainder, is x, and both are on its lattice.
+pub spec fn Division.adds_up_to(self, x: Point, divisor: Point) -> Bool {
+  multiple = algebra.times(x.lattice.trace, @quotient.value(), divisor.value())
+  @quotient.lattice == x.lattice
+    and @remainder.lattice == x.lattice
+    and algebra.plus(multiple, @remainder.value()) == x.value()
+}
+
 pub data DivisionByZero {}
 
 pub DivisionByZero is Shown {
@@ -19,15 +27,7 @@ pub fn Point.div_rem(self, divisor: Point) -> Division fails DivisionByZero {
 
   claim never panics except ["deep recursion"]
   claim fails == (divisor.value() == algebra.zero())
-  claim if succeeds {
-    result.quotient.lattice == @lattice and result.remainder.lattice == @lattice
-  }
-
-  claim if succeeds {
-    spec multiple = algebra.times(trace, result.quotient.value(), divisor.value())
-    algebra.plus(multiple, result.remainder.value()) == @value()
-  }
-
+  claim if succeeds { result.adds_up_to(self, divisor) }
   claim if succeeds {
     spec left = algebra.norm(trace, result.remainder.value())
     spec whole = algebra.norm(trace, divisor.value())
@@ -56,6 +56,20 @@ pub fn Point.div_rem(self, divisor: Point) -> Division fails DivisionByZero {
 
   if divisor.is_zero() { fail DivisionByZero {} }
 
+  @div_rem_nonzero(divisor)
+}
+
+// The same as `div_rem`, where the divisor is known not to be zero.
+fn Point.div_rem_nonzero(self, divisor: Point) -> Division {
+  proved require divisor.lattice == @lattice
+  require not divisor.is_zero()
+  spec trace = @lattice.trace
+
+  claim result.adds_up_to(self, divisor)
+  claim result.quotient.value() == algebra.quotient_of(trace, @value(), divisor.value())
+  claim result.remainder.value() == algebra.remainder_of(trace, @value(), divisor.value())
+  claim 0 <= result.remainder.norm_value() < divisor.norm_value()
+
   // Multiplying both sides by the divisor's conjugate leaves a whole number to divide by.
   quotient = @mul(divisor.conjugate()).div_nearest(divisor.norm())
   remainder = @sub(quotient.mul(divisor))
@@ -77,7 +91,7 @@ pub proof fn congruent_points_share_a_remainder(x: Point, y: Point, divisor: Poi
 
   claim if x.div_rem(divisor) returns for_x and y.div_rem(divisor) returns for_y {
     (for_x.remainder == for_y.remainder)
-      == algebra.divides(trace, divisor.value(), algebra.minus(x.value(), y.value()))
+      == algebra.is_congruent(trace, x.value(), y.value(), divisor.value())
   }
 
   if x.div_rem(divisor) returns for_x and y.div_rem(divisor) returns for_y {
@@ -97,8 +111,7 @@ fn Point.reduce(self, modulus: Point) -> Point {
   claim algebra.is_remainder(trace, result.value(), modulus.value())
 
   proof algebra.remainder_is_congruent(trace, @value(), modulus.value())
-  division = @div_rem(modulus) catch DivisionByZero(_) { panic("the modulus isn't zero") }
-  division.remainder
+  @div_rem_nonzero(modulus).remainder
 }
 
 // Returns the quotient, or none if this point isn't a multiple of the divisor. Zero over zero is
@@ -114,10 +127,11 @@ fn Point.div_exact(self, divisor: Point) -> Point? {
       and (divisor.value() != algebra.zero() or quotient.value() == algebra.zero())
   }
 
-  division = @div_rem(divisor) catch DivisionByZero(_) {
+  if divisor.is_zero() {
     return if @is_zero() { self } else { none }
   }
 
+  division = @div_rem_nonzero(divisor)
   proof algebra.multiples_leave_nothing(
     trace,
     @value(),

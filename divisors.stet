@@ -8,16 +8,7 @@ pub fn Point.divides(self, other: Point) -> Bool {
   claim never panics except ["deep recursion"]
   claim result == algebra.divides(@lattice.trace, @value(), other.value())
 
-  division = other.div_rem(self) catch DivisionByZero(_) { return other.is_zero() }
-
-  proof algebra.multiples_leave_nothing(
-    @lattice.trace,
-    other.value(),
-    @value(),
-    division.quotient.value(),
-    division.remainder.value(),
-  )
-  division.remainder.is_zero()
+  other.div_exact(self) is not none
 }
 
 // Returns the greatest common divisor, as a standard representative. It's zero only if both points
@@ -27,15 +18,8 @@ pub fn Point.gcd(self, other: Point) -> Point {
   spec trace = @lattice.trace
 
   claim never panics except ["deep recursion"]
-  claim result.lattice == @lattice and algebra.is_standard(trace, result.value())
-  claim algebra.divides(trace, result.value(), @value())
-  claim algebra.divides(trace, result.value(), other.value())
-  claim every d: Number {
-    if algebra.divides(trace, d, @value()) and algebra.divides(trace, d, other.value()) {
-      algebra.divides(trace, d, result.value())
-    }
-  }
-
+  claim result.is_standard_on(@lattice)
+  claim algebra.is_gcd(trace, @value(), other.value(), result.value())
   claim terminates
 
   var x = self, y = other
@@ -44,7 +28,7 @@ pub fn Point.gcd(self, other: Point) -> Point {
     invariant algebra.have_same_divisors(trace, @value(), other.value(), x.value(), y.value())
     decreases algebra.norm(trace, y.value())
 
-    division = x.div_rem(y) catch DivisionByZero(_) { panic("the loop has ruled out zero") }
+    division = x.div_rem_nonzero(y)
     proof algebra.euclid_step(
       trace,
       x.value(),
@@ -84,7 +68,7 @@ fn Point.gcd_as_multiple(self, modulus: Point) -> (Point, Point) {
       and algebra.meets(trace, for_y.value(), @value(), y.value(), modulus.value())
     decreases algebra.norm(trace, y.value())
 
-    division = x.div_rem(y) catch DivisionByZero(_) { panic("the loop has ruled out zero") }
+    division = x.div_rem_nonzero(y)
     for_remainder = for_x.sub(division.quotient.mul(for_y))
     proof {
       (quotient, remainder) = (division.quotient.value(), division.remainder.value())

@@ -169,7 +169,7 @@ fn Point.divide_out(edit self, prime: Point) -> Size {
     invariant algebra.times(trace, algebra.power(trace, prime.value(), exponent), @value())
       == (old self).value()
 
-    division = @div_rem(prime) catch DivisionByZero(_) { panic("a prime isn't zero") }
+    division = @div_rem_nonzero(prime)
     if not division.remainder.is_zero() { return exponent }
     proof algebra.times_is_associative(
       trace,

@@ -84,14 +84,6 @@ pub fn Point.div_rem_inward(self, divisor: Point) -> Division fails DivisionByZe
   best
 }
 
-// Whether the quotient times the divisor, plus the remainder, is x, and both are on its lattice.
-pub spec fn Division.adds_up_to(self, x: Point, divisor: Point) -> Bool {
-  multiple = algebra.times(x.lattice.trace, @quotient.value(), divisor.value())
-  @quotient.lattice == x.lattice
-    and @remainder.lattice == x.lattice
-    and algebra.plus(multiple, @remainder.value()) == x.value()
-}
-
 // Wherever `div_rem` doesn't overshoot, the two divisions give the same answer.
 pub proof fn divisions_agree(x: Point, divisor: Point) {
   require x.lattice == divisor.lattice

@@ -7,6 +7,7 @@ part of plane
 // The modulus's multiples lie in every `height`th row of the lattice, and are `width` apart in each
 // of those rows. So a block of width by height points has exactly one point for each remainder.
 pub type Remainders { modulus: Point, width: Integer, height: Integer, a: Integer, b: Integer }
+  claim @modulus.value() != algebra.zero()
   claim 0 <= @a.value() < @width.value() and 0 <= @b.value() <= @height.value()
 
 // The remainders that are still to come, in order.
@@ -75,8 +76,7 @@ pub Remainders is Iterator {
       @b = @b.add_int(1)
     }
 
-    division = point.div_rem(@modulus) catch DivisionByZero(_) { panic("the modulus isn't zero") }
-    division.remainder
+    point.reduce(@modulus)
   }
 }
 

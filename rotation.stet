@@ -65,8 +65,7 @@ pub spec fn Point.has_turns(self, points: [Point]) -> Bool {
 // Returns the one rotation of the point whose angle is at least 0° and less than 90° (square) or
 // 60° (triangular). Zero stays zero.
 pub fn Point.standard(self) -> Point {
-  claim result.lattice == @lattice
-  claim algebra.is_standard(@lattice.trace, result.value())
+  claim result.is_standard_on(@lattice)
   claim algebra.is_rotation(@lattice.trace, @value(), result.value())
   claim result.norm_value() == @norm_value()
   claim terminates

@@ -3,12 +3,6 @@
 
 part of algebra
 
-pub spec fn is_gcd(trace: Int, x: Number, y: Number, gcd: Number) -> Bool {
-  divides(trace, gcd, x) and divides(trace, gcd, y) and every d: Number {
-    if divides(trace, d, x) and divides(trace, d, y) { divides(trace, d, gcd) }
-  }
-}
-
 // Writes any greatest common divisor as a combination, and not just the one that `euclid` finds.
 pub spec fn combination(trace: Int, x: Number, y: Number, gcd: Number) -> Bezout {
   opaque

@@ -168,7 +168,7 @@ pub proof fn same_remainder(trace: Int, x: Number, y: Number, divisor: Number) {
 
   spec is_same = remainder_of(trace, x, divisor) == remainder_of(trace, y, divisor)
 
-  claim is_same == divides(trace, divisor, minus(x, y))
+  claim is_same == is_congruent(trace, x, y, divisor)
 
   if is_same {
     unfold remainder_of(trace, x, divisor)
@@ -187,7 +187,7 @@ proof fn remainder_is_settled(trace: Int, x: Number, modulus: Number) {
 
   spec left = remainder_of(trace, x, modulus)
 
-  claim remainder_of(trace, left, modulus) == left
+  claim is_remainder(trace, left, modulus)
 
   multiples_keep_the_remainder(trace, x, left, modulus, quotient_of(trace, x, modulus))
 }

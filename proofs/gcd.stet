@@ -84,11 +84,7 @@ proof fn norm_divides_area(trace: Int, d: Number, j: Number, k: Number, x: Numbe
 // This holds even if n isn't prime.
 pub proof fn gcd_has_norm(trace: Int, n: Int, x: Number, gcd: Number) {
   require trace == 0 or trace == -1, x.b == -1, theory.divides(n, norm(trace, x))
-  require divides(trace, gcd, x), divides(trace, gcd, whole(n))
-  require every d: Number {
-    if divides(trace, d, x) and divides(trace, d, whole(n)) { divides(trace, d, gcd) }
-  }
-
+  require is_gcd(trace, x, whole(n), gcd)
   claim norm(trace, gcd) == n
 
   prove theory.divides(n, norm(trace, gcd)) by {

@@ -121,7 +121,7 @@ pub proof fn block_has_each_remainder(trace: Int, modulus: Number, width: Int, h
     block_points_differ(trace, modulus, width, height, i, j)
   }
 
-  prove every i in 0..listed.size { remainder_of(trace, listed[i], modulus) == listed[i] } by {
+  prove every i in 0..listed.size { is_remainder(trace, listed[i], modulus) } by {
     remainder_is_settled(trace, block_point(width, i), modulus)
   }
 

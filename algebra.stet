@@ -6,7 +6,7 @@ part proofs/division
 part proofs/inward
 part proofs/divides
 part proofs/gcd
-part proofs/remainders
+part proofs/block
 part proofs/primes
 part proofs/prime_powers
 part proofs/angles
@@ -14,7 +14,6 @@ part proofs/congruences
 part proofs/conditions
 part proofs/modular
 part proofs/combinations
-part proofs/labels
 
 import big
 import ./integers/theory
@@ -158,6 +157,9 @@ pub spec fn has_each_remainder_once(trace: Int, modulus: Number, listed: [Number
     and (every x in listed { is_remainder(trace, x, modulus) })
     and listed.all_distinct(x => x)
 }
+
+// The greatest common divisor of the coordinates.
+pub spec fn content(x: Number) -> Int { theory.euclid(x.a.abs(), x.b.abs()).gcd }
 
 // The remainders in the order that they're listed, so that each one's position is its label.
 pub spec fn listed_remainders(trace: Int, modulus: Number) -> [Number] {

@@ -2,10 +2,6 @@
 
 part of plane
 
-// The block of points that `Remainders` steps through, row by row. The modulus has the multiples
-// (width, 0) and (slant, height), and those two move any point into the block.
-data Block { width: Integer, height: Integer, slant: Integer }
-
 // Returns the position of the point's remainder in `modulus.remainders()`, counting from zero.
 pub fn Point.label(self, modulus: Point) -> Integer fails DivisionByZero {
   require modulus.lattice == @lattice
@@ -22,7 +18,9 @@ pub fn Point.label(self, modulus: Point) -> Integer fails DivisionByZero {
 
   if modulus.is_zero() { fail DivisionByZero {} }
 
-  Block { width, height, slant } = modulus.block()
+  // The modulus has the multiples (slant, height) and (width, 0), which move any point into its
+  // block.
+  (Block { width, height }, slant) = modulus.block_and_slant()
   rows = @b.div_rem_floor(height) else panic("the height is positive")
   columns =
     @a.sub(rows.quotient.mul(slant)).div_rem_floor(width) else panic("the width is positive")
@@ -93,7 +91,7 @@ pub fn Point.remainder_at_big(self, label: Integer) -> Point? fails DivisionByZe
   if @is_zero() { fail DivisionByZero {} }
   if label.compare(Integer.from_int(0)) < 0 or label.compare(@norm()) >= 0 { return none }
 
-  block = @block()
+  (block, _) = @block_and_slant()
   place = label.div_rem_floor(block.width) else panic("the width is positive")
   point = Point { lattice: @lattice, a: place.remainder, b: place.quotient }
   proof algebra.point_is_listed(
@@ -104,26 +102,4 @@ pub fn Point.remainder_at_big(self, label: Integer) -> Point? fails DivisionByZe
     point.value(),
   )
   point.reduce(self)
-}
-
-// Returns the block of a modulus that isn't zero.
-fn Point.block(self) -> Block {
-  proved require @value() != algebra.zero()
-  spec trace = @lattice.trace
-
-  claim algebra.is_block(trace, @value(), result.width.value(), result.height.value())
-  claim algebra.divides(trace, @value(), Number {
-    a: result.slant.value(),
-    b: result.height.value(),
-  })
-
-  euclid.Bezout { gcd: height, u, v } = euclid.bezout(@a, @b)
-  proof algebra.modulus_has_a_block(trace, @value())
-  division = @norm().div_rem_floor(height) else panic("the height is positive")
-
-  // This multiple's second coordinate is u·a + v·b, which is the height.
-  factor = Point { lattice: @lattice, a: v.sub(u.mul_int(@lattice.trace)), b: u }
-  multiple = factor.mul(self)
-  proof algebra.divides_with(trace, @value(), factor.value(), multiple.value())
-  Block { width: division.quotient, height, slant: multiple.a }
 }

@@ -8,6 +8,7 @@ part rotation
 part division
 part inward
 part divisors
+part block
 part remainders
 part conditions
 part modular

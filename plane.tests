@@ -33,11 +33,11 @@ test "a large modulus's block is as high as its coordinates' gcd, and has its no
   modulus = pair.on(lattice).mul(lattice.whole(scale.on(lattice).a.magnitude))
   if modulus.is_zero() { return }
 
-  block = modulus.remainders()
+  block = modulus.remainders().block
   expect block.height
     == lattice.whole(modulus.a.magnitude).gcd(lattice.whole(modulus.b.magnitude)).a
   expect block.width.mul(block.height) == modulus.norm()
 
   // Labels have to number the same block.
-  expect modulus.block().width == block.width and modulus.block().height == block.height
+  expect modulus.block_and_slant().0 == block
 }

@@ -1,13 +1,22 @@
 // A block of points, as high as the modulus's content and with its norm for an area, has one point
-// for each remainder.
+// for each remainder. A point's label is the number of the block's point that it's congruent to.
 
 part of algebra
 
-// The greatest common divisor of the coordinates.
-pub spec fn content(x: Number) -> Int { theory.euclid(x.a.abs(), x.b.abs()).gcd }
-
 pub spec fn is_block(trace: Int, modulus: Number, width: Int, height: Int) -> Bool {
   width > 0 and height > 0 and height == content(modulus) and width * height == norm(trace, modulus)
+}
+
+pub proof fn modulus_has_a_block(trace: Int, modulus: Number) {
+  require trace == 0 or trace == -1, modulus != zero()
+
+  spec height = content(modulus)
+
+  claim height > 0 and is_block(trace, modulus, norm(trace, modulus) / height, height)
+
+  base = Number { a: modulus.a / height, b: modulus.b / height }
+  prove modulus == scaled(height, base)
+  theory.divides_with(height, height * norm(trace, base), norm(trace, modulus))
 }
 
 // The block's points are numbered row by row.
@@ -51,6 +60,37 @@ spec fn primitive(trace: Int, modulus: Number, width: Int, height: Int) -> Primi
   Primitive { base, u, v }
 }
 
+// Moving by whole blocks, up along the slant and then across, adds a multiple of the modulus.
+pub proof fn moves_keep_the_remainder(
+  trace: Int,
+  modulus: Number,
+  width: Int,
+  height: Int,
+  slant: Int,
+  rows: Int,
+  columns: Int,
+  point: Number,
+  x: Number,
+) {
+  require trace == 0 or trace == -1, is_block(trace, modulus, width, height)
+  require divides(trace, modulus, Number { a: slant, b: height })
+  require x == Number { a: point.a + rows * slant + columns * width, b: point.b + rows * height }
+  claim remainder_of(trace, x, modulus) == remainder_of(trace, point, modulus)
+
+  across = conjugate(trace, primitive(trace, modulus, width, height).base)
+  divides_with(trace, modulus, across, whole(width))
+  divides_sum(
+    trace,
+    modulus,
+    whole(rows),
+    Number { a: slant, b: height },
+    whole(columns),
+    whole(width),
+    minus(x, point),
+  )
+  same_remainder(trace, x, point, modulus)
+}
+
 // The point of the block that differs from x by a multiple of the modulus.
 spec fn reduced(trace: Int, modulus: Number, width: Int, height: Int, x: Number) -> Number {
   opaque
@@ -59,22 +99,16 @@ spec fn reduced(trace: Int, modulus: Number, width: Int, height: Int, x: Number)
   claim 0 <= result.a < width and 0 <= result.b < height
   claim remainder_of(trace, result, modulus) == remainder_of(trace, x, modulus)
 
-  Primitive { base, u, v } = primitive(trace, modulus, width, height)
-
-  // One multiple of the modulus is `height` rows up, which brings x into the block's rows.
+  Primitive { u, v, .. } = primitive(trace, modulus, width, height)
   up = Number { a: v - trace * u, b: u }
-  prove times(trace, up, modulus).b == height
-  rows = scaled(x.b.floor_div(height), up)
-  lowered = minus(x, times(trace, rows, modulus))
-  prove lowered.b == x.b.floor_mod(height)
-  proof multiples_keep_the_remainder(trace, x, lowered, modulus, rows)
+  slant = times(trace, up, modulus).a
+  proof divides_with(trace, modulus, up, Number { a: slant, b: height })
 
-  // Another is `width` columns across.
-  across = conjugate(trace, base)
-  prove times(trace, across, modulus) == Number { a: width, b: 0 }
-  point = Number { a: lowered.a.floor_mod(width), b: lowered.b }
-  columns = scaled(lowered.a.floor_div(width), across)
-  proof multiples_keep_the_remainder(trace, lowered, point, modulus, columns)
+  rows = x.b.floor_div(height)
+  lowered = x.a - rows * slant
+  columns = lowered.floor_div(width)
+  point = Number { a: lowered.floor_mod(width), b: x.b.floor_mod(height) }
+  proof moves_keep_the_remainder(trace, modulus, width, height, slant, rows, columns, point, x)
   point
 }
 
@@ -129,4 +163,30 @@ pub proof fn block_has_each_remainder(trace: Int, modulus: Number, width: Int, h
     point = reduced(trace, modulus, width, height, x)
     index_of_point(width, height, point)
   }
+}
+
+pub proof fn block_is_listed(trace: Int, modulus: Number, width: Int, height: Int) {
+  require is_block(trace, modulus, width, height)
+  claim listed_remainders(trace, modulus) == block_remainders(trace, modulus, width, width * height)
+}
+
+pub proof fn each_remainder_is_listed_once(trace: Int, modulus: Number) {
+  require trace == 0 or trace == -1, modulus != zero()
+  claim has_each_remainder_once(trace, modulus, listed_remainders(trace, modulus))
+  claim listed_remainders(trace, modulus).size == norm(trace, modulus)
+
+  (width, height) = (norm(trace, modulus) / content(modulus), content(modulus))
+  modulus_has_a_block(trace, modulus)
+  block_has_each_remainder(trace, modulus, width, height)
+}
+
+pub proof fn point_is_listed(trace: Int, modulus: Number, width: Int, height: Int, point: Number) {
+  require is_block(trace, modulus, width, height), 0 <= point.a < width, 0 <= point.b < height
+
+  spec label = point.b * width + point.a
+
+  claim 0 <= label < norm(trace, modulus)
+  claim listed_remainders(trace, modulus).get(label) == remainder_of(trace, point, modulus)
+
+  index_of_point(width, height, point)
 }

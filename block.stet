@@ -37,7 +37,6 @@ fn Point.block_and_slant(self) -> (Block, Integer) {
   // This multiple's second coordinate is u·a + v·b, which is the height.
   factor = Point { lattice: @lattice, a: v.sub(u.mul_int(@lattice.trace)), b: u }
   multiple = factor.mul(self)
-  proof algebra.divides_with(trace, @value(), factor.value(), multiple.value())
   (@block_of_height(height), multiple.a)
 }
 

@@ -43,7 +43,6 @@ pub fn Point.remainders(self) -> Remainders fails DivisionByZero {
   block = @block()
   proof if @has_true_gcd() {
     algebra.block_has_each_remainder(trace, @value(), block.width.value(), block.height.value())
-    algebra.block_is_listed(trace, @value(), block.width.value(), block.height.value())
   }
 
   zero = Integer.from_int(0)

@@ -165,11 +165,6 @@ pub proof fn block_has_each_remainder(trace: Int, modulus: Number, width: Int, h
   }
 }
 
-pub proof fn block_is_listed(trace: Int, modulus: Number, width: Int, height: Int) {
-  require is_block(trace, modulus, width, height)
-  claim listed_remainders(trace, modulus) == block_remainders(trace, modulus, width, width * height)
-}
-
 pub proof fn each_remainder_is_listed_once(trace: Int, modulus: Number) {
   require trace == 0 or trace == -1, modulus != zero()
   claim has_each_remainder_once(trace, modulus, listed_remainders(trace, modulus))

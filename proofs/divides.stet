@@ -173,13 +173,14 @@ pub proof fn rotation_has_same_multiples(trace: Int, d: Number, rotation: Number
   require trace == 0 or trace == -1, is_rotation(trace, d, rotation)
   claim divides(trace, d, x) == divides(trace, rotation, x)
 
-  // Each of the two divides the other.
   rotation_is_symmetric(trace, d, rotation)
   if divides(trace, d, x) {
+    // The rotation divides d, and so it divides x.
     divides_itself(trace, rotation)
     divides_rotation(trace, rotation, rotation, d)
     divides_in_turn(trace, rotation, d, x)
   } else if divides(trace, rotation, x) {
+    // In the same way, d divides the rotation.
     divides_itself(trace, d)
     divides_rotation(trace, d, d, rotation)
     divides_in_turn(trace, d, rotation, x)

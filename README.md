@@ -1,6 +1,8 @@
 # plane
 
-Whole numbers in the plane: a Stet package for Gaussian and Eisenstein integers. It divides with a small remainder, finds greatest common divisors, factors into primes, lists and labels the remainders modulo a value, solves congruences, and finds every lattice point at a given squared distance, including every way to write a number as two squares. Numbers can be of any size.
+This is a Stet package for calculating with the points of a square or a triangular grid as if they were whole numbers. Such points are called Gaussian and Eisenstein integers. Multiplying by one turns and enlarges the grid, so its multiples form a coarser grid, and a remainder says where a point lies in that grid's repeating pattern.
+
+That makes them useful for tilings, sampling patterns and number puzzles. You can color a honeycomb so that no two nearby cells match, snap points to a tilted grid, find where two repeating patterns meet, or list every way to write a number as a sum of two squares. Numbers can be of any size, and every answer is exact.
 
 | Lattice | The pair (a, b) is | Its norm (squared distance) | Rotations |
 |-|-|-|-|
@@ -8,7 +10,7 @@ Whole numbers in the plane: a Stet package for Gaussian and Eisenstein integers.
 | `Lattice.triangular` | `eisenstein(a, b)`, a + bω, with ω at 120° | a² - ab + b² | 6, by 60° |
 
 ## Using it
-Add this folder to your project with `stet add DIR local/plane`, and then:
+Add this folder to your project with `stet add DIR local/plane`. If you have no project yet, `stet new . tool empty` makes one in an empty folder. Then save this program as src/main.stet, and run it with `stet run src/main.stet`. The comments show what it prints.
 
 ```stet
 import local/plane { Lattice, eisenstein, gaussian, two_squares }
@@ -24,8 +26,19 @@ fn main() {
 }
 ```
 
-demo/main.stet is a longer tour, which ends by drawing a tiling. Build it with `stet build demo/main.stet -o tmp/demo`.
+For a longer tour, which ends by drawing a tiling, run `stet run demo/main.stet` in this folder.
 
+## What you can rely on
+It's proved, for numbers of any size, that a division adds up and leaves a remainder smaller than its divisor, that the factors multiply back to the original, and that points share a standard representative exactly when one is a rotation of the other. Greatest common divisors and the calculations modulo a point are proved right too, and every point that's listed for a circle is on it.
+
+The test for ordinary primes, and the gcd in Stet's `big` package, are only tested. The proofs that each factor is prime, and that a circle or a list of two squares leaves nothing out, assume that the first is right. The proofs that `remainders` lists each remainder once, in the order of their labels, assume the second. It's also only tested that factoring finishes, and that calls are fast. [The full account](#whats-proved) is below.
+
+## What to watch for
+- **Limit numbers from outside to 30 digits** for circles and two squares, and to 15 for the coordinates that you give `factor`. That keeps a call to about a second and 150 MB. A number of 60 digits can take [over 15 minutes](#speed), and the circle of one with 42 can take [2.7 GB](#memory). Any Int is safe, though the hardest pairs of them take a few seconds to factor.
+- **Combining points of different lattices panics,** even if the divisor or modulus is zero.
+- **On the square lattice, `div_rem_inward` can still move a point outward,** where that's [the only way](#dividing-without-overshooting) to leave a remainder that's smaller than the divisor.
+
+## The main calls
 | Call | What it gives |
 |-|-|
 | `lattice.point(a, b)` | A point. For larger coordinates, write `Point { lattice, a, b }` with `big.Integer`s. |
@@ -41,8 +54,6 @@ demo/main.stet is a longer tour, which ends by drawing a tiling. Build it with `
 | `x.remainders()` | An iterator over the remainders that `div_rem(x)` can leave. It fails with `DivisionByZero`. |
 | `lattice.points_at(n)`, `points_at_big` | Every point whose norm is n, counterclockwise. A negative n has none. There can be [too many for the memory](#memory). |
 | `two_squares(n)`, `two_squares_big` | Every (a, b) with a² + b² = n and 0 ≤ a ≤ b. |
-
-Combining points of different lattices is a mistake, and panics, even if the divisor or modulus is zero.
 
 ## Dividing without overshooting
 A quotient *overshoots* if it times the divisor is farther from the origin than the point that you divided. `div_rem` takes the nearest quotient, which overshoots about half the time. `div_rem_inward` takes the nearest that doesn't, which suits snapping a round pattern to a coarser grid. In both, a tie goes to the smaller b, and then the smaller a.
@@ -123,6 +134,44 @@ fn main() {
 
 The `_big` forms take a `big.Integer` in place of an Int. A modulus of zero fails with `DivisionByZero`, even in a list whose other conditions can't be met.
 
+## What's proved
+These rules hold for numbers of any size. What's said of a call goes for its `_big` form too.
+- `add`, `sub`, `neg`, `mul`, `pow`, `conjugate` and `norm` are exact, and never overflow.
+- Both divisions fail only for a divisor of zero. Otherwise the quotient times the divisor, plus the remainder, is the original, and the remainder's norm is less than the divisor's.
+- `div_rem` leaves the smallest remainder that any quotient could. Its norm is at most a half (square) or a third (triangular) of the divisor's. Two points leave the same remainder exactly when they differ by a multiple of the divisor.
+- `div_rem_inward` takes the nearest quotient that doesn't overshoot, and a tie goes to the smaller b, and then the smaller a. There's one exception, and only on the square lattice: if that remainder wouldn't be smaller than the divisor, it answers as `div_rem` does, **and overshoots**.
+- Wherever `div_rem`'s quotient doesn't overshoot, the two divisions give the same quotient and the same remainder.
+- A standard representative is a rotation of its point, and two points share one exactly when one is a rotation of the other. `rotations` and `units` list every rotation once, counterclockwise.
+- `divides` is true exactly for multiples. A gcd divides both points, and every common divisor divides it.
+- A point meets all of your conditions exactly when it's `solve`'s solution plus a multiple of its period, and `solve` returns none only when no point meets them. The period is standard and isn't zero, and the solution is a remainder modulo it.
+- If x has an inverse, `inverse_mod` returns it, as a remainder. If not, it fails with `NoInverse`, which has the gcd of x and the modulus.
+- `pow_mod` returns the remainder of the exact power. For an exponent of -n, it returns the inverse of xⁿ, or fails as `inverse_mod` does.
+- `extended_gcd` gives the same gcd as `gcd`, and s·x + t·y equals it. s is `solve`'s solution of x·s ≡ gcd (mod y). If y is zero then t is zero, and if both points are zero then s is too.
+- The multiples of an `lcm` are exactly the common multiples of its two points, and it's standard.
+- Two points share a label exactly when they differ by a multiple of the modulus. A label is at least 0 and below the modulus's norm. `remainder_at` has an answer for just those labels, and turns a point's label into its remainder.
+- `solve`, `inverse_mod`, `pow_mod`, `label` and `remainder_at` fail with `DivisionByZero` exactly when a modulus is zero.
+- The factors and the unit that `factor` returns multiply back to exactly the original. The factors are standard, distinct, and in order of norm and then of angle.
+- Every point from `points_at` has the norm that you asked for. They're counterclockwise from the positive real axis, and none is repeated. Every pair from `two_squares` adds up and has 0 ≤ a ≤ b, and the pairs are in order with none repeated.
+
+**Provided that the test for ordinary primes mistakes no divisor of your number, or of your point's norm, for a prime,** it's also proved that `points_at` and `two_squares` leave nothing out, that each factor that `factor` lists is prime, and that each point that `is_prime` accepts is prime.
+
+**Provided that Stet's `big` package gets the gcd of the modulus's two coordinates right,** it's also proved that `remainders` yields every remainder that `div_rem` by the modulus can leave, exactly once, and nothing else. There are as many as its norm, and a point's label is the position of its remainder among them.
+
+All these rules are about the answer, if a call gives one, and they rely on the claims of `big` and of Stet's standard library. On points of one lattice, and given enough memory and stack, the arithmetic, `div_rem` and `divides` are proved never to panic. So are `pow`, `standard`, `gcd`, `div_rem_inward` and every call under [Calculating modulo a point](#calculating-modulo-a-point), which are also proved to end. Nothing proves that `factor`, `is_prime`, `points_at`, `two_squares` or `remainders` ends, or that it doesn't panic. No proof says how long a call takes.
+
+## What's only tested
+The following are compared with searches and a plain model on small numbers. On large ones they're compared with primes that another program found, and with a formula for the number of points on a circle.
+- The test for ordinary primes is right. It's Baillie-PSW, a method that's known to be right below 2⁶⁴. Above that, no number is known to fool it, but that isn't a theorem.
+- `is_prime` accepts every prime.
+- A right square root of -1 or -3 is found for each ordinary prime that splits.
+- The searches for factors find one, so that `factor`, `points_at` and `two_squares` give an answer. That includes powers of a large prime, and long products of small ones.
+
+Some of this is also checked on every call, and a failed check panics. Each of those square roots has to be right. Each large factor that a search finds has to divide its number, and the searches may drop none. What's left after `factor` has taken out its primes has to be a unit, so that no factor was missed. In `factor` and `remainders`, the gcd of the point's coordinates has to divide its norm.
+
+Smaller tests compare `big`'s gcd with the proved ones, and cover which quotient wins a tie in `div_rem`, that `remainders` starts with zero, that every operation on two points or on conditions refuses different lattices, `to_ints` and printing. The inward division and the calculations modulo a point are compared with searches, as well as being proved.
+
+The programs in test/timing/ check that those last calls each take under a second at 300 digits, that primes of many forms take about as long as an ordinary one, and that empty circles cost about what factoring does. A test finds the size of each of the largest circles under [Memory](#memory) by a search. The other times, and the figures for memory, were measured by hand.
+
 ## Speed
 `factor`, `points_at` and `two_squares` have to factor a whole number. For `factor` that's the point's norm, which has twice as many digits as its coordinates. **The time grows with the size of the number's second largest prime factor, and with its whole length, and the two multiply.** The search also depends on luck, so each entry below has a typical time, and then in brackets the slowest of 5 to 30 random tries. None is a guarantee. All times are for a built program.
 
@@ -183,56 +232,3 @@ While a circle is built, each point takes some 170 bytes, and a million take abo
 | Any Int (below 2⁶³) | 18,432 | 23,040 | 4 MB |
 | Up to 30 digits | 786,432 | 884,736 | 150 MB |
 | Up to 40 digits | 17,694,720 | 21,233,664 | 3 GB |
-
-## What's proved
-These hold for numbers of any size. What's said of a call goes for its `_big` form too.
-- `add`, `sub`, `neg`, `mul`, `pow`, `conjugate` and `norm` are exact, and never overflow.
-- Both divisions fail only for a divisor of zero. Otherwise the quotient times the divisor, plus the remainder, is the original, and the remainder's norm is less than the divisor's.
-- `div_rem` leaves the smallest remainder that any quotient could. Its norm is at most a half (square) or a third (triangular) of the divisor's. Two points leave the same remainder exactly when they differ by a multiple of the divisor.
-- `div_rem_inward` takes the nearest quotient that doesn't overshoot, and a tie goes to the smaller b, and then the smaller a. There's one exception, and only on the square lattice: if that remainder wouldn't be smaller than the divisor, it answers as `div_rem` does, **and overshoots**.
-- Wherever `div_rem`'s quotient doesn't overshoot, the two divisions give the same quotient and the same remainder.
-- A standard representative is a rotation of its point, and two points share one exactly when one is a rotation of the other. `rotations` and `units` list every rotation once, counterclockwise.
-- `divides` is true exactly for multiples. A gcd divides both points, and every common divisor divides it.
-- A point meets all of your conditions exactly when it's `solve`'s solution plus a multiple of its period, and `solve` returns none only when no point meets them. The period is standard and isn't zero, and the solution is a remainder modulo it.
-- If x has an inverse, `inverse_mod` returns it, as a remainder. If not, it fails with `NoInverse`, which has the gcd of x and the modulus.
-- `pow_mod` returns the remainder of the exact power. For an exponent of -n, it returns the inverse of xⁿ, or fails as `inverse_mod` does.
-- `extended_gcd` gives the same gcd as `gcd`, and s·x + t·y equals it. s is `solve`'s solution of x·s ≡ gcd (mod y). If y is zero then t is zero, and if both points are zero then s is too.
-- The multiples of an `lcm` are exactly the common multiples of its two points, and it's standard.
-- Two points share a label exactly when they differ by a multiple of the modulus. A label is at least 0 and below the modulus's norm. `remainder_at` has an answer for just those labels, and turns a point's label into its remainder.
-- `solve`, `inverse_mod`, `pow_mod`, `label` and `remainder_at` fail with `DivisionByZero` exactly when a modulus is zero.
-- The factors and the unit that `factor` returns multiply back to exactly the original. The factors are standard, distinct, and in order of norm and then of angle.
-- Every point from `points_at` has the norm that you asked for. They're counterclockwise from the positive real axis, and none is repeated. Every pair from `two_squares` adds up and has 0 ≤ a ≤ b, and the pairs are in order with none repeated.
-
-These are proved **provided that the test for ordinary primes mistakes no divisor of your number, or of your point's norm, for a prime**. That test is itself only tested.
-- `points_at` and `two_squares` leave nothing out.
-- Each factor that `factor` lists is prime, and so is each point that `is_prime` accepts.
-
-These are proved **provided that Stet's `big` package gets the gcd of the modulus's two coordinates right**. That gcd is only tested, there and here.
-- `remainders` yields every remainder that `div_rem` by the modulus can leave, exactly once, and nothing else. There are as many as its norm.
-- A point's label is the position of its remainder in `remainders`.
-
-### Where the proofs stop
-The rules above are about the answer, if a call gives one. They rely on the claims of `big` and of Stet's standard library. No proof says how long a call takes. On points of one lattice, and given enough memory and stack:
-- The arithmetic, `div_rem` and `divides` are proved never to panic.
-- `pow`, `standard`, `gcd`, `div_rem_inward` and every call under [Calculating modulo a point](#calculating-modulo-a-point) are proved to end, and never to panic.
-- Nothing proves that `factor`, `is_prime`, `points_at`, `two_squares` or `remainders` ends, or that it doesn't panic.
-
-## What's checked on every call
-A failed check panics.
-- What's left after `factor` has taken out its primes is a unit, so that no factor was missed.
-- Each large factor that a search finds does divide its number, and the searches drop none.
-- The square root of -1 or -3 that's used to split an ordinary prime is right.
-- The gcd of a point's coordinates divides its norm, in `factor` and `remainders`.
-
-## What's only tested
-These are compared with searches and a plain model on small numbers. On large ones they're compared with primes that another program found, and with a formula for the number of points on a circle.
-- The test for ordinary primes, which is Baillie-PSW. That method is known to be right below 2⁶⁴. Above that, no number is known to fool it, but that isn't a theorem.
-- `is_prime` accepts every prime.
-- A right square root of -1 or -3 is found for each ordinary prime that splits.
-- The searches for factors find one, so that `factor`, `points_at` and `two_squares` give an answer. That includes powers of a large prime, and long products of small ones.
-
-The inward division and the calculations modulo a point are also compared with searches, and test/timing/long_moduli.stet checks that each takes under a second at 300 digits.
-
-The programs in test/timing/, which test/timing.sh runs, check that primes of many forms take about as long as an ordinary one, and that empty circles cost about what factoring does. The largest circles under [Memory](#memory) were found by a search, which is a test. The other times, and the figures for memory, were measured by hand.
-
-Smaller tests cover which quotient wins a tie in `div_rem`, that `remainders` starts with zero, that every operation on two points or on conditions refuses different lattices, `to_ints` and printing.

@@ -14,7 +14,7 @@ spec fn Block.is_of(self, modulus: Point) -> Bool {
 
 // Returns the block, by way of `big`'s gcd. That gcd isn't proved, but at 300 digits it lets
 // `remainders` start ten times sooner than `block_and_slant` would.
-fn Point.block(self) -> Block {
+fn Point.quick_block(self) -> Block {
   proved require @value() != algebra.zero()
   claim if @has_true_gcd() { result.is_of(self) }
 

@@ -40,7 +40,7 @@ pub fn Point.remainders(self) -> Remainders fails DivisionByZero {
 
   if @is_zero() { fail DivisionByZero {} }
 
-  block = @block()
+  block = @quick_block()
   proof if @has_true_gcd() {
     algebra.block_has_each_remainder(trace, @value(), block.width.value(), block.height.value())
   }

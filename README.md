@@ -170,7 +170,7 @@ Some of this is also checked on every call, and a failed check panics. Each of t
 
 Smaller tests compare `big`'s gcd with the proved ones, and cover which quotient wins a tie in `div_rem`, that `remainders` starts with zero, that every operation on two points or on conditions refuses different lattices, `to_ints` and printing. The inward division and the calculations modulo a point are compared with searches, as well as being proved.
 
-The programs in test/timing/ check that those last calls each take under a second at 300 digits, that primes of many forms take about as long as an ordinary one, and that empty circles cost about what factoring does. A test finds the size of each of the largest circles under [Memory](#memory) by a search. The other times, and the figures for memory, were measured by hand.
+The programs in tests/timing/ check that those last calls each take under a second at 300 digits, that primes of many forms take about as long as an ordinary one, and that empty circles cost about what factoring does. A test finds the size of each of the largest circles under [Memory](#memory) by a search. The other times, and the figures for memory, were measured by hand.
 
 ## Speed
 `factor`, `points_at` and `two_squares` have to factor a whole number. For `factor` that's the point's norm, which has twice as many digits as its coordinates. **The time grows with the size of the number's second largest prime factor, and with its whole length, and the two multiply.** The search also depends on luck, so each entry below has a typical time, and then in brackets the slowest of 5 to 30 random tries. None is a guarantee. All times are for a built program.
